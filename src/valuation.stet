@@ -1,0 +1,118 @@
+// Works out a lawsuit's value from its claims.
+import ./money { Money }
+import ./names { Name }
+
+pub type Kind = cumulative | alternative
+
+pub data Claim {
+  name: Name,
+  amount: Money,
+  kind: Kind = :cumulative,
+  // Alternatives compete within their group. Those that name no group form one of their own.
+  group: Name? = none,
+} where group is none or kind == :alternative, "only an alternative claim can have a group"
+
+// A claim, with what it's worth on its own and whether that counts toward the lawsuit's value.
+pub data ValuedClaim { entered: Claim, value: Money, is_counted: Bool }
+
+pub data Valuation { claims: List<ValuedClaim>, value: Money }
+
+spec fn are_rivals(a: Claim, b: Claim) -> Bool {
+  a.kind == :alternative and b.kind == :alternative and a.group == b.group
+}
+
+// A claim counts unless a rival is worth more, or is worth the same and is listed before it.
+spec fn should_count(claims: [ValuedClaim], at: Int) -> Bool {
+  0 <= at < claims.size and every other, rival in claims {
+    if are_rivals(rival.entered, claims[at].entered) {
+      rival.value < claims[at].value or (rival.value == claims[at].value and at <= other)
+    }
+  }
+}
+
+spec fn counted_cents(valued: ValuedClaim) -> Int {
+  if valued.is_counted { valued.value.units } else { 0 }
+}
+
+pub spec fn is_valuation_of(valuation: Valuation, claims: [Claim]) -> Bool {
+  valuation.claims.size == claims.size
+    and valuation.value.units == valuation.claims.sum(counted_cents)
+    and every at, valued in valuation.claims {
+      valued.entered == claims[at]
+        and valued.value == claims[at].amount
+        and valued.is_counted == should_count(valuation.claims, at)
+    }
+}
+
+pub fn value_claims(claims: [Claim]) -> Valuation {
+  claim if succeeds { is_valuation_of(result, claims) }
+
+  // However the claims are marked, the lawsuit is never valued below any one of them.
+  claim if succeeds {
+    every valued in result.claims { valued.value <= result.value }
+  }
+
+  values = claims.map(entered => entered.amount)
+  largest = largest_alternatives(claims, values)
+  valued = List.filled_by(claims.size, at => ValuedClaim {
+    entered: claims[at],
+    value: values[at],
+    is_counted: claims[at].kind == :cumulative or largest.get(claims[at].group) == at,
+  })
+
+  Valuation { value: counted_total(valued), claims: valued }
+}
+
+// Returns the position of the largest alternative in each group, or of the first if there's a tie.
+fn largest_alternatives(claims: [Claim], values: [Money]) -> Map<Name?, Size> {
+  require values.size == claims.size
+  claim has_leaders(result, claims, values, claims.size)
+
+  var largest = Map<Name?, Size>()
+  for at, entered in claims {
+    invariant has_leaders(largest, claims, values, at)
+
+    if entered.kind == :cumulative { continue }
+    if largest.get(entered.group) is some(leader) and values[leader] >= values[at] { continue }
+    largest[entered.group] = at
+  }
+
+  largest
+}
+
+// Says that `leaders` has the first of the largest in each group, among the first `count` claims.
+spec fn has_leaders(
+  leaders: Map<Name?, Size>,
+  claims: [Claim],
+  values: [Money],
+  count: Int,
+) -> Bool {
+  count <= claims.size == values.size
+    and every group, at in leaders {
+      at < count and claims[at].kind == :alternative and claims[at].group == group
+    }
+    and every at in 0..count {
+      if claims[at].kind == :alternative {
+        leaders.get(claims[at].group) is some(leader)
+          and (values[at] < values[leader] or (values[at] == values[leader] and leader <= at))
+      }
+    }
+}
+
+fn counted_total(claims: [ValuedClaim]) -> Money {
+  claim if succeeds { result.units == claims.sum(counted_cents) }
+  claim if succeeds {
+    every valued in claims {
+      if valued.is_counted { valued.value <= result }
+    }
+  }
+
+  claim fails == (claims.sum(counted_cents) > Int.max_value())
+
+  var total: Money = 0
+  for valued in claims {
+    if valued.is_counted { total = money.add(total, valued.value) }
+  }
+
+  total
+}
