@@ -3,6 +3,8 @@
 pub type Amount = Decimal(2)
 pub type Money = Amount where it >= 0, "can't be negative"
 
+pub type Count = Int where it >= 1, "must be at least 1"
+
 pub data TooLarge {}
 
 pub TooLarge is Shown {
@@ -14,4 +16,41 @@ pub fn add(a: Money, b: Money) -> Money {
   claim if succeeds { result.units == a.units + b.units }
 
   Amount.units(a.units.checked_add(b.units) else fail TooLarge {})
+}
+
+pub fn times(amount: Money, count: Int) -> Money {
+  require count >= 0
+  claim fails == (amount.units * count > Int.max_value())
+  claim if succeeds { result.units == amount.units * count }
+
+  Amount.units(amount.units.checked_mul(count) else fail TooLarge {})
+}
+
+// What happens to a fraction of a cent. With `nearest`, half a cent goes up.
+pub table Rounding | mode: Round {
+  nearest          | :half_up
+  down             | :floor
+  up               | :ceiling
+}
+
+// Says that `rounded` is `cents / divisor`, rounded to a whole number.
+pub spec fn is_rounded(rounded: Int, cents: Int, divisor: Int, rounding: Rounding) -> Bool {
+  error = rounded * divisor - cents
+  match rounding {
+    :nearest => -divisor < 2 * error <= divisor
+    :down => -divisor < error <= 0
+    :up => 0 <= error < divisor
+  }
+}
+
+// Returns `amount * numerator / denominator`, which is rounded only once.
+pub fn fraction(amount: Money, numerator: Int, denominator: Int, rounding: Rounding) -> Money {
+  require numerator >= 0, denominator >= 1
+  claim if succeeds {
+    is_rounded(result.units, amount.units * numerator, denominator, rounding)
+  }
+
+  claim if amount.units * numerator <= Int.max_value() * denominator { succeeds }
+
+  Amount.units(amount.units.mul_div(numerator, denominator, rounding.mode) else fail TooLarge {})
 }

@@ -1,12 +1,14 @@
 // Works out a lawsuit's value from its claims.
-import ./money { Money }
+import ./money { Money, Rounding }
 import ./names { Name }
+import ./recurring { Recurrence, RecurringRule }
 
 pub type Kind = cumulative | alternative
 
 pub data Claim {
   name: Name,
-  amount: Money,
+  amount: Money,  // For a recurring claim, this is one payment.
+  recurring: Recurrence? = none,
   kind: Kind = :cumulative,
   // Alternatives compete within their group. Those that name no group form one of their own.
   group: Name? = none,
@@ -34,25 +36,35 @@ spec fn counted_cents(valued: ValuedClaim) -> Int {
   if valued.is_counted { valued.value.units } else { 0 }
 }
 
-pub spec fn is_valuation_of(valuation: Valuation, claims: [Claim]) -> Bool {
+spec fn is_value_of(value: Money, entered: Claim, rule: RecurringRule, rounding: Rounding) -> Bool {
+  recurrence = entered.recurring else return value == entered.amount
+  recurrence.is_worth(value, entered.amount, rule, rounding)
+}
+
+pub spec fn is_valuation_of(
+  valuation: Valuation,
+  claims: [Claim],
+  rule: RecurringRule,
+  rounding: Rounding,
+) -> Bool {
   valuation.claims.size == claims.size
     and valuation.value.units == valuation.claims.sum(counted_cents)
     and every at, valued in valuation.claims {
       valued.entered == claims[at]
-        and valued.value == claims[at].amount
+        and is_value_of(valued.value, claims[at], rule, rounding)
         and valued.is_counted == should_count(valuation.claims, at)
     }
 }
 
-pub fn value_claims(claims: [Claim]) -> Valuation {
-  claim if succeeds { is_valuation_of(result, claims) }
+pub fn value_claims(claims: [Claim], rule: RecurringRule, rounding: Rounding) -> Valuation {
+  claim if succeeds { is_valuation_of(result, claims, rule, rounding) }
 
   // However the claims are marked, the lawsuit is never valued below any one of them.
   claim if succeeds {
     every valued in result.claims { valued.value <= result.value }
   }
 
-  values = claims.map(entered => entered.amount)
+  values = claims.map(entered => entered.value(rule, rounding))
   largest = largest_alternatives(claims, values)
   valued = List.filled_by(claims.size, at => ValuedClaim {
     entered: claims[at],
@@ -61,6 +73,13 @@ pub fn value_claims(claims: [Claim]) -> Valuation {
   })
 
   Valuation { value: counted_total(valued), claims: valued }
+}
+
+fn Claim.value(self, rule: RecurringRule, rounding: Rounding) -> Money {
+  claim if succeeds { is_value_of(result, self, rule, rounding) }
+
+  recurrence = @recurring else return @amount
+  recurrence.value(@amount, rule, rounding)
 }
 
 // Returns the position of the largest alternative in each group, or of the first if there's a tie.

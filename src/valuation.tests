@@ -1,13 +1,15 @@
+const rule = RecurringRule { open_ended_months: 12 }
+
 fn cumulative(amount: Money) -> Claim { Claim { name: "debt", amount } }
 
 fn alternative(amount: Money, take group: Name? = none) -> Claim {
   Claim { name: "remedy", amount, kind: :alternative, group }
 }
 
-fn value_of(claims: [Claim]) -> Money { value_claims(claims).value }
+fn value_of(claims: [Claim]) -> Money { value_claims(claims, rule, :nearest).value }
 
 fn counted(claims: [Claim]) -> List<Bool> {
-  value_claims(claims).claims.map(valued => valued.is_counted)
+  value_claims(claims, rule, :nearest).claims.map(valued => valued.is_counted)
 }
 
 test "cumulative claims are added, even if they're alike" {
@@ -40,4 +42,10 @@ test "a value is refused only if what counts is too large" {
   huge: Money = 90_000_000_000_000_000
   expect value_of([alternative(huge), alternative(huge)]) == huge
   expect value_of([alternative(huge), cumulative(huge)]) fails money.TooLarge {}
+}
+
+test "a recurring claim is converted before it's added or compared" {
+  rent = Claim { name: "rent", amount: 100, recurring: Recurrence { frequency: :monthly } }
+  expect value_of([rent, cumulative(5)]) == 1205
+  expect value_of([alternative(1000), Claim { ..rent, kind: :alternative }]) == 1200
 }
