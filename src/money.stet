@@ -3,6 +3,9 @@
 pub type Amount = Decimal(2)
 pub type Money = Amount where it >= 0, "can't be negative"
 
+pub type Rate = Decimal(4)
+pub type Percent = Rate where 0 <= it <= 100, "must be from 0 to 100"
+
 pub type Count = Int where it >= 1, "must be at least 1"
 
 pub data TooLarge {}
@@ -53,4 +56,18 @@ pub fn fraction(amount: Money, numerator: Int, denominator: Int, rounding: Round
   claim if amount.units * numerator <= Int.max_value() * denominator { succeeds }
 
   Amount.units(amount.units.mul_div(numerator, denominator, rounding.mode) else fail TooLarge {})
+}
+
+pub fn percent_of(amount: Money, percent: Percent, rounding: Rounding) -> Money {
+  claim is_percent_of(result, amount, percent, rounding)
+  claim result <= amount
+  claim if percent == 0 { result == 0 }
+  claim if percent == 100 { result == amount }
+
+  Amount.units(amount.units.mul_div(percent.units, 1_000_000, rounding.mode) else never)
+}
+
+// A Percent's units are ten-thousandths of a percent, and so millionths of the whole.
+pub spec fn is_percent_of(part: Money, whole: Money, percent: Percent, rounding: Rounding) -> Bool {
+  is_rounded(part.units, whole.units * percent.units, 1_000_000, rounding)
 }

@@ -1,0 +1,107 @@
+// Climbs a stepped scale from a lawsuit's value to its filing fee.
+import ./money { Count, Money, Percent, Rounding, is_percent_of }
+
+// Which of two steps gets a value that's exactly on the boundary between them.
+pub type Side = lower_step | upper_step
+
+pub type Width = Money where it > 0, "must be more than 0"
+
+// Divides a step into smaller steps of this width. Each one that the value reaches adds the fee.
+pub data Increment { width: Width, fee: Money }
+
+// A step ends where the next one starts, so a scale has no gaps or overlaps.
+pub data Step {
+  from: Money,
+  fee: Money,
+  plus_percent: Percent = 0,  // This is taken of the part of the value that's above `from`.
+  plus_each: Increment? = none,
+}
+
+pub data Scale { on_boundary: Side, steps: List<Step> }
+  where steps.size > 0 and steps[0].from == 0, "the first step must be from 0",
+    every at in 1..steps.size { steps[at - 1].from < steps[at].from },
+    "each step must start above the one before"
+
+// A filing fee, and how the scale arrived at it.
+pub data Climb {
+  step_index: Size,
+  percent_fee: Money,
+  increments: Int,
+  increment_fee: Money,
+  fee: Money,
+}
+
+// Says that a value, in cents, belongs to the step that runs from `low` to `high`. There's no step
+// below 0, so 0 is not a boundary.
+spec fn is_between(value: Int, low: Int, high: Int?, side: Side) -> Bool {
+  match side {
+    :lower_step =>
+      (low < value or low == 0) and (high is none or (high is some(end) and value <= end))
+    :upper_step => low <= value and (high is none or (high is some(end) and value < end))
+  }
+}
+
+spec fn Scale.is_on_step(self, value: Money, index: Int) -> Bool {
+  step = @steps.get(index) else return false
+  is_between(value.units, step.from.units, @steps.get(index + 1)?.from.units, @on_boundary)
+}
+
+pub spec fn Scale.gives(self, climb: Climb, value: Money, rounding: Rounding) -> Bool {
+  step = @steps.get(climb.step_index) else return false
+  @is_on_step(value, climb.step_index)
+    and step.from <= value
+    and is_percent_of(climb.percent_fee, value - step.from, step.plus_percent, rounding)
+    and climb.fee.units == step.fee.units + climb.percent_fee.units + climb.increment_fee.units
+    and match step.plus_each {
+      none => climb.increments == 0 and climb.increment_fee == 0
+      some(increment) => {
+        end = step.from.units + climb.increments * increment.width.units
+        climb.increments >= 1
+          and is_between(value.units, end - increment.width.units, end, @on_boundary)
+          and climb.increment_fee.units == climb.increments * increment.fee.units
+      }
+    }
+}
+
+pub fn Scale.climb(self, value: Money, rounding: Rounding) -> Climb {
+  claim if succeeds { @gives(result, value, rounding) }
+
+  step_index = @find_step(value)
+  step = @steps[step_index]
+  excess: Money = value - step.from
+  percent_fee = money.percent_of(excess, step.plus_percent, rounding)
+
+  var increments = 0, increment_fee: Money = 0
+  if step.plus_each is some(increment) {
+    increments = increments_reached(excess, increment.width, @on_boundary)
+    increment_fee = money.times(increment.fee, increments)
+  }
+
+  fee = money.add(money.add(step.fee, percent_fee), increment_fee)
+  Climb { step_index, percent_fee, increments, increment_fee, fee }
+}
+
+fn Scale.find_step(self, value: Money) -> Size {
+  claim @is_on_step(value, result)
+
+  // A value on a boundary never lands on the side that the schedule didn't state.
+  claim every at in 1..@steps.size {
+    if value == @steps[at].from {
+      result == if @on_boundary == :upper_step { at } else { at - 1 }
+    }
+  }
+
+  for at in 1..@steps.size {
+    start = @steps[at].from
+    if value < start or (value == start and @on_boundary == :lower_step) { return at - 1 }
+  }
+
+  @steps.size - 1
+}
+
+fn increments_reached(excess: Money, width: Width, side: Side) -> Count {
+  whole = excess.units / width.units
+  is_on_boundary = excess > 0 and excess.units % width.units == 0
+  if is_on_boundary and side == :lower_step { return whole }
+  whole.checked_add(1) else fail money.TooLarge {}
+}
