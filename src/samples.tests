@@ -1,0 +1,17 @@
+// A schedule that several modules' tests share.
+import ./recurring { RecurringRule }
+import ./scale { Scale, Step }
+import ./schedule { Schedule }
+
+pub fn test_schedule() -> Schedule {
+  Schedule {
+    court: "Test Court",
+    currency: "USD",
+    recurring: RecurringRule { open_ended_months: 12 },
+    filing_office: "Cashier",
+    scale: Scale {
+      on_boundary: :lower_step,
+      steps: [Step { from: 0, fee: 100 }, Step { from: 1000, fee: 250 }],
+    },
+  }
+}
