@@ -1,15 +1,15 @@
 // Works out what each party owes to each office, before any waiver.
-import ./lawsuit { Plaintiffs }
+import ./lawsuit { NameError, Plaintiffs, Service }
 import ./money { Amount, Money }
 import ./names { Name }
 import ./schedule { Schedule }
 
-pub type Purpose = filing
+pub type Purpose = filing | service(Service)
 
 // One party's part of one fee.
 pub data Charge { purpose: Purpose, office: Name, party: Name, owed: Money }
 
-pub spec fn owed_cents(charge: Charge) -> Int { charge.owed.units }
+spec fn owed_cents(charge: Charge) -> Int { charge.owed.units }
 
 // Says that the charges add up to the fee, and that each is within a cent of its plaintiff's share.
 spec fn is_divided(charges: [Charge], fee: Money, plaintiffs: Plaintiffs) -> Bool {
@@ -22,13 +22,74 @@ spec fn is_divided(charges: [Charge], fee: Money, plaintiffs: Plaintiffs) -> Boo
     }
 }
 
-pub fn for_filing(fee: Money, plaintiffs: Plaintiffs, schedule: Schedule) -> List<Charge> {
-  claim is_divided(result, fee, plaintiffs)
-  claim every charge in result {
-    charge.purpose == :filing and charge.office == schedule.filing_office
+// What the schedule asks for a service, if it's paid to this office.
+spec fn service_cents(service: Service, schedule: Schedule, office: Name) -> Int {
+  method = schedule.service_methods.get(service.method) else return 0
+  if method.office == office { method.fee.units * service.quantity } else { 0 }
+}
+
+pub spec fn cents_owed_to(office: Name, charges: [Charge]) -> Int {
+  charges.sum(charge => if charge.office == office { charge.owed.units } else { 0 })
+}
+
+// All that the schedule asks on behalf of one office.
+pub spec fn cents_asked_by(
+  office: Name,
+  filing_fee: Money,
+  services: [Service],
+  schedule: Schedule,
+) -> Int {
+  filing = if office == schedule.filing_office { filing_fee.units } else { 0 }
+  filing + services.sum(service => service_cents(service, schedule, office))
+}
+
+// Lists the parts of the filing fee, and then those of each service. This isn't given the
+// lawsuit's waivers, so they can't move a fee from one party to another.
+pub fn list(
+  filing_fee: Money,
+  plaintiffs: Plaintiffs,
+  services: [Service],
+  schedule: Schedule,
+) -> List<Charge> {
+  claim if succeeds {
+    is_divided(result.first_items(plaintiffs.size), filing_fee, plaintiffs)
   }
 
-  divide(:filing, schedule.filing_office, fee, plaintiffs)
+  claim if succeeds {
+    every office: Name {
+      cents_owed_to(office, result) == cents_asked_by(office, filing_fee, services, schedule)
+    }
+  }
+
+  var charges = divide(:filing, schedule.filing_office, filing_fee, plaintiffs)
+  for at, service in services {
+    invariant is_divided(charges.first_items(plaintiffs.size), filing_fee, plaintiffs)
+    invariant every office: Name {
+      cents_owed_to(office, charges) == cents_asked_by(office, filing_fee, services[..at], schedule)
+    }
+
+    charges.append(for_service(service, plaintiffs, schedule))
+  }
+
+  charges
+}
+
+fn for_service(service: Service, plaintiffs: Plaintiffs, schedule: Schedule) -> List<Charge> {
+  claim if succeeds {
+    every office: Name {
+      cents_owed_to(office, result) == service_cents(service, schedule, office)
+    }
+  }
+
+  claim if succeeds and service.paid_by is some(payer) {
+    every charge in result { charge.party == payer }
+  }
+
+  method =
+    schedule.service_methods.get(service.method) else fail NameError.unknown_method(service.method)
+  fee = money.times(method.fee, service.quantity)
+  party = service.paid_by else return divide(:service(service), method.office, fee, plaintiffs)
+  [Charge { purpose: :service(service), office: method.office, party, owed: fee }]
 }
 
 fn divide(purpose: Purpose, office: Name, fee: Money, plaintiffs: Plaintiffs) -> List<Charge> {

@@ -1,4 +1,5 @@
 // A lawsuit, as the clerk enters it.
+import ./money { Count }
 import ./names { Name }
 import ./valuation { Claim }
 
@@ -12,23 +13,45 @@ pub type Plaintiffs = List<Plaintiff>
 
 pub type Claims = List<Claim> where it.size > 0, "needs at least one claim"
 
-pub data Lawsuit { plaintiffs: Plaintiffs, defendants: List<Name> = [], claims: Claims }
+// Papers to be served on a party, by one of the schedule's methods.
+pub data Service {
+  on: Name,
+  method: Name,
+  quantity: Count = 1,
+  paid_by: Name? = none,  // If this is none, the plaintiffs divide the fee.
+}
+
+pub data Lawsuit {
+  plaintiffs: Plaintiffs,
+  defendants: List<Name> = [],
+  claims: Claims,
+  services: List<Service> = [],
+}
 
 // A name that doesn't identify exactly one thing.
-pub type NameError = repeated_party(Name)
+pub type NameError = repeated_party(Name) | unknown_party(Name) | unknown_method(Name)
 
 pub NameError is Shown {
   fn text(self) -> Text {
     match self {
       :repeated_party(name) => "two parties are named \"{name}\""
+      :unknown_party(name) => "the lawsuit has no party named \"{name}\""
+      :unknown_method(name) => "the schedule has no service method named \"{name}\""
     }
   }
 }
 
-// Fails if two parties have the same name, since one's waiver would then cover the other's fees.
+// Fails unless each mention of a party means exactly one. If two parties had the same name, one's
+// waiver would cover the other's fees.
 pub fn Lawsuit.check_party_names(self) {
   var parties = Set<Name>()
   for name in @plaintiffs.map(plaintiff => plaintiff.name) + @defendants {
     if not parties.add(name) { fail NameError.repeated_party(name) }
+  }
+
+  mentioned =
+    @services.map(service => service.on) + @services.filter_map(service => service.paid_by)
+  if mentioned.first_where(name => not parties.has(name)) is some(name) {
+    fail NameError.unknown_party(name)
   }
 }

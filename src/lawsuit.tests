@@ -11,3 +11,15 @@ test "no two parties may have the same name" {
   expect ann_against(["Bo", "Bo"]).check_party_names() fails :repeated_party("Bo")
   expect ann_against(["Ann"]).check_party_names() fails :repeated_party("Ann")
 }
+
+fn check_service(take service: Service) {
+  Lawsuit { ..ann_against(["Bo"]), services: [service] }.check_party_names()
+}
+
+test "only a party can be served, or pay for it" {
+  check_service(Service { on: "Ann", method: "post", paid_by: "Bo" })
+  expect check_service(Service { on: "Cy", method: "post" }) fails :unknown_party("Cy")
+  expect check_service(Service { on: "Bo", method: "post", paid_by: "ann" }) fails :unknown_party(
+    "ann"
+  )
+}

@@ -1,7 +1,7 @@
 // A schedule that several modules' tests share.
 import ./recurring { RecurringRule }
 import ./scale { Scale, Step }
-import ./schedule { Schedule }
+import ./schedule { Schedule, ServiceMethod }
 
 pub fn test_schedule() -> Schedule {
   Schedule {
@@ -13,5 +13,9 @@ pub fn test_schedule() -> Schedule {
       on_boundary: :lower_step,
       steps: [Step { from: 0, fee: 100 }, Step { from: 1000, fee: 250 }],
     },
+    service_methods: Map.of_pairs([
+      ("post", ServiceMethod { office: "Cashier", fee: 8.25 }),
+      ("sheriff", ServiceMethod { office: "Sheriff", fee: 40 }),
+    ]),
   }
 }

@@ -1,5 +1,5 @@
 // A court's fee schedule, as the clerk enters it.
-import ./money { Rounding }
+import ./money { Money, Rounding }
 import ./names { Name }
 import ./recurring { RecurringRule }
 import ./scale { Scale }
@@ -11,4 +11,8 @@ pub data Schedule {
   recurring: RecurringRule,
   filing_office: Name,
   scale: Scale,
+  service_methods: Map<Name, ServiceMethod> = Map(),
 }
+
+// A way to serve papers, such as by post or by a sheriff, and who is paid for it.
+pub data ServiceMethod { office: Name, fee: Money }
