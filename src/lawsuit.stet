@@ -26,10 +26,16 @@ pub data Lawsuit {
   defendants: List<Name> = [],
   claims: Claims,
   services: List<Service> = [],
+  // From a party to the schedule's name for the waiver they hold.
+  waivers: Map<Name, Name> = Map(),
 }
 
 // A name that doesn't identify exactly one thing.
-pub type NameError = repeated_party(Name) | unknown_party(Name) | unknown_method(Name)
+pub type NameError =
+  | repeated_party(Name)
+  | unknown_party(Name)
+  | unknown_method(Name)
+  | unknown_waiver(Name)
 
 pub NameError is Shown {
   fn text(self) -> Text {
@@ -37,6 +43,7 @@ pub NameError is Shown {
       :repeated_party(name) => "two parties are named \"{name}\""
       :unknown_party(name) => "the lawsuit has no party named \"{name}\""
       :unknown_method(name) => "the schedule has no service method named \"{name}\""
+      :unknown_waiver(name) => "the schedule has no waiver named \"{name}\""
     }
   }
 }
@@ -49,8 +56,9 @@ pub fn Lawsuit.check_party_names(self) {
     if not parties.add(name) { fail NameError.repeated_party(name) }
   }
 
-  mentioned =
-    @services.map(service => service.on) + @services.filter_map(service => service.paid_by)
+  mentioned = @services.map(service => service.on)
+    + @services.filter_map(service => service.paid_by)
+    + @waivers.keys()
   if mentioned.first_where(name => not parties.has(name)) is some(name) {
     fail NameError.unknown_party(name)
   }

@@ -23,3 +23,8 @@ test "only a party can be served, or pay for it" {
     "ann"
   )
 }
+
+test "only a party can hold a waiver" {
+  lawsuit = Lawsuit { ..ann_against(["Bo"]), waivers: Map.of_pairs([("Anne", "full")]) }
+  expect lawsuit.check_party_names() fails :unknown_party("Anne")
+}

@@ -1,7 +1,7 @@
 // A schedule that several modules' tests share.
 import ./recurring { RecurringRule }
 import ./scale { Scale, Step }
-import ./schedule { Schedule, ServiceMethod }
+import ./schedule { Schedule, ServiceMethod, Waiver }
 
 pub fn test_schedule() -> Schedule {
   Schedule {
@@ -16,6 +16,11 @@ pub fn test_schedule() -> Schedule {
     service_methods: Map.of_pairs([
       ("post", ServiceMethod { office: "Cashier", fee: 8.25 }),
       ("sheriff", ServiceMethod { office: "Sheriff", fee: 40 }),
+      ("courier", ServiceMethod { office: "Courier", fee: 30, is_waivable: false }),
+    ]),
+    waivers: Map.of_pairs([
+      ("full", Waiver { filing_percent: 100, service_percent: 100 }),
+      ("half", Waiver { filing_percent: 50 }),
     ]),
   }
 }

@@ -1,5 +1,5 @@
 // A court's fee schedule, as the clerk enters it.
-import ./money { Money, Rounding }
+import ./money { Money, Percent, Rounding }
 import ./names { Name }
 import ./recurring { RecurringRule }
 import ./scale { Scale }
@@ -12,7 +12,11 @@ pub data Schedule {
   filing_office: Name,
   scale: Scale,
   service_methods: Map<Name, ServiceMethod> = Map(),
+  waivers: Map<Name, Waiver> = Map(),
 }
 
 // A way to serve papers, such as by post or by a sheriff, and who is paid for it.
-pub data ServiceMethod { office: Name, fee: Money }
+pub data ServiceMethod { office: Name, fee: Money, is_waivable: Bool = true }
+
+// How much of its holder's own fees a waiver takes off.
+pub data Waiver { filing_percent: Percent = 0, service_percent: Percent = 0 }
