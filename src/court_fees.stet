@@ -1,0 +1,135 @@
+// The library's entry point. `assess` takes a lawsuit and a court's schedule, and returns what's
+// payable to each office. It uses no ports.
+import ./charges { cents_asked_by }
+import ./lawsuit { Lawsuit }
+import ./money { Money }
+import ./names { Name }
+import ./scale { Climb }
+import ./schedule { Schedule }
+import ./valuation { Valuation, is_valuation_of }
+import ./waivers { Line, is_line_for }
+
+pub data Assessment {
+  valuation: Valuation,
+  filing: Climb,
+  lines: List<Line>,
+  payable_to: Map<Name, Money>,  // This has each office that has a charge, even if it's all waived.
+  payable_by: Map<Name, Money>,  // And this has each such party.
+  total: Money,
+}
+
+pub fn assess(lawsuit: Lawsuit, schedule: Schedule) -> Assessment uses nothing {
+  claim if succeeds {
+    is_valuation_of(result.valuation, lawsuit.claims, schedule.recurring, schedule.rounding)
+      and schedule.scale.gives(result.filing, result.valuation.value, schedule.rounding)
+  }
+
+  claim if succeeds {
+    every line in result.lines {
+      is_line_for(line, line.charge, lawsuit.waivers.get(line.charge.party), schedule)
+    }
+  }
+
+  claim if succeeds {
+    is_total_by(result.payable_to, result.lines, :office)
+      and is_total_by(result.payable_by, result.lines, :party)
+      and result.total.units == result.lines.sum(line => line.payable.units)
+  }
+
+  // Every cent that the schedule asks for an office is either sent there or shown as waived.
+  claim if succeeds {
+    every office: Name {
+      cents_in(result.payable_to, office) + cents_waived_at(office, result.lines)
+        == cents_asked_by(office, result.filing.fee, lawsuit.services, schedule)
+    }
+  }
+
+  // A party who has no waiver pays all that they owe.
+  claim if succeeds {
+    every line in result.lines {
+      if not lawsuit.waivers.has(line.charge.party) { line.payable == line.charge.owed }
+    }
+  }
+
+  lawsuit.check_party_names()
+  valued = valuation.value_claims(lawsuit.claims, schedule.recurring, schedule.rounding)
+  filing = schedule.scale.climb(valued.value, schedule.rounding)
+  owed = charges.list(filing.fee, lawsuit.plaintiffs, lawsuit.services, schedule)
+  lines = waivers.apply(owed, lawsuit.waivers, schedule)
+  Assessment {
+    valuation: valued,
+    filing,
+    payable_to: totals_by(lines, :office),
+    payable_by: totals_by(lines, :party),
+    total: total_payable(lines),
+    lines,
+  }
+}
+
+// This is here for its claim, which compares two calls: however the other parties' waivers are
+// changed, this party pays the same.
+pub fn is_unaffected(
+  party: Name,
+  changed: Map<Name, Name>,
+  lawsuit: Lawsuit,
+  schedule: Schedule,
+) -> ProofOnly<Bool> {
+  require changed.get(party) == lawsuit.waivers.get(party)
+  claim if succeeds { result }
+
+  before = assess(lawsuit, schedule)
+  after = assess(Lawsuit { ..lawsuit, waivers: changed }, schedule)
+  prove before.valuation == after.valuation
+  prove before.filing == after.filing
+  prove before.lines.size == after.lines.size
+  prove every at, line in before.lines { line.charge == after.lines[at].charge }
+  prove every at, line in before.lines {
+    if line.charge.party == party { line.payable == after.lines[at].payable }
+  }
+
+  proof_only(cents_in(before.payable_by, party) == cents_in(after.payable_by, party))
+}
+
+type Grouping = office | party
+
+fn Grouping.key(self, line: Line) -> Name {
+  match self {
+    :office => line.charge.office
+    :party => line.charge.party
+  }
+}
+
+spec fn cents_in(totals: Map<Name, Money>, name: Name) -> Int { totals.get(name)?.units else 0 }
+
+spec fn cents_waived_at(office: Name, lines: [Line]) -> Int {
+  lines.sum(line => if line.charge.office == office { line.waived.units } else { 0 })
+}
+
+spec fn is_total_by(totals: Map<Name, Money>, lines: [Line], grouping: Grouping) -> Bool {
+  every name: Name {
+    cents_in(totals, name)
+      == lines.sum(line => if grouping.key(line) == name { line.payable.units } else { 0 })
+  }
+}
+
+fn totals_by(lines: [Line], grouping: Grouping) -> Map<Name, Money> {
+  claim if succeeds { is_total_by(result, lines, grouping) }
+
+  var totals = Map<Name, Money>()
+  for at, line in lines {
+    invariant is_total_by(totals, lines[..at], grouping)
+
+    edit total = totals.get_or_insert(grouping.key(line), 0)
+    total = money.add(total, line.payable)
+  }
+
+  totals
+}
+
+fn total_payable(lines: [Line]) -> Money {
+  claim if succeeds { result.units == lines.sum(line => line.payable.units) }
+
+  var total: Money = 0
+  for line in lines { total = money.add(total, line.payable) }
+  total
+}
