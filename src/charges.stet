@@ -1,10 +1,13 @@
 // Works out what each party owes to each office, before any waiver.
+import json { Json }
 import ./lawsuit { NameError, Plaintiffs, Service }
 import ./money { Amount, Money }
 import ./names { Name }
 import ./schedule { Schedule }
 
 pub type Purpose = filing | service(Service)
+
+pub Purpose is Json { tag = :member("kind") }
 
 // One party's part of one fee.
 pub data Charge { purpose: Purpose, office: Name, party: Name, owed: Money }

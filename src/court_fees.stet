@@ -1,5 +1,6 @@
 // The library's entry point. `assess` takes a lawsuit and a court's schedule, and returns what's
 // payable to each office. It uses no ports.
+import json { Json }
 import ./charges { cents_asked_by }
 import ./lawsuit { Lawsuit }
 import ./money { Money }
@@ -9,7 +10,7 @@ import ./schedule { Schedule }
 import ./valuation { Valuation, is_valuation_of }
 import ./waivers { Line, is_line_for }
 
-pub data Assessment {
+pub data Assessment is Json {
   valuation: Valuation,
   filing: Climb,
   lines: List<Line>,

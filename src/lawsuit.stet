@@ -1,4 +1,5 @@
 // A lawsuit, as the clerk enters it.
+import json { Json }
 import ./money { Count }
 import ./names { Name }
 import ./valuation { Claim }
@@ -21,7 +22,7 @@ pub data Service {
   paid_by: Name? = none,  // If this is none, the plaintiffs divide the fee.
 }
 
-pub data Lawsuit {
+pub data Lawsuit is Json {
   plaintiffs: Plaintiffs,
   defendants: List<Name> = [],
   claims: Claims,

@@ -1,10 +1,11 @@
 // A court's fee schedule, as the clerk enters it.
+import json { Json }
 import ./money { Money, Percent, Rounding }
 import ./names { Name }
 import ./recurring { RecurringRule }
 import ./scale { Scale }
 
-pub data Schedule {
+pub data Schedule is Json {
   court: Name,
   currency: Name,
   rounding: Rounding = :nearest,
