@@ -5,6 +5,7 @@ import io
 import json { Json }
 import system
 import ./court_fees
+import ./explanation
 import ./lawsuit { Lawsuit }
 import ./schedule { Schedule }
 
@@ -12,9 +13,12 @@ import ./schedule { Schedule }
 data Options {
   schedule: cli.File,  // the court's fee schedule, in JSON
   lawsuit: cli.File,   // the parties and claims, in JSON
+  as_json: Bool,       // print the assessment as JSON
 }
 
-Options is cli.Cli { schedule as "SCHEDULE", lawsuit as "LAWSUIT" }
+Options is cli.Cli {
+  schedule as "SCHEDULE", lawsuit as "LAWSUIT", as_json as "--json"
+}
 
 data Failure { exit_code: u8, message: Text }
 
@@ -33,7 +37,12 @@ fn run(options: Options) {
     fail Failure { exit_code: 1, message: "{e}" }
   }
 
-  output = json.pretty(json.encode(assessment)) + "\n"
+  output = if options.as_json {
+    json.pretty(json.encode(assessment)) + "\n"
+  } else {
+    explanation.explain(assessment, schedule)
+  }
+
   io.with_stdout(print => print(output)) catch e {
     fail Failure { exit_code: 3, message: "the output is incomplete: {e.text()}" }
   }

@@ -3,6 +3,7 @@ import server/scenarios { CommandResult, run_command, write_file }
 
 const example_schedule: Str = embed "../examples/schedule.json"
 const example_lawsuit: Str = embed "../examples/lawsuit.json"
+const example_output: Str = embed "../examples/output.txt"
 
 fn with_examples(scene: fn()) {
   files = [("schedule", example_schedule), ("lawsuit", example_lawsuit)]
@@ -18,9 +19,15 @@ fn refusal(file: Str, before: Str, after: Str) -> Text {
   outcome.stderr.trim_prefix("court-fees: ").trim_prefix("{file}: ").trim()
 }
 
-test "the assessment is printed as JSON" with scenarios {
+test "the assessment is explained" with scenarios {
   with_examples(() => {
-    outcome = run_command("schedule lawsuit")
+    expect run_command("schedule lawsuit") == CommandResult { stdout: example_output }
+  })
+}
+
+test "the assessment can be printed as JSON" with scenarios {
+  with_examples(() => {
+    outcome = run_command("schedule lawsuit --json")
     expect outcome.exit_code == 0
     assessment = json.decode_strict<court_fees.Assessment>(outcome.stdout)
     expect assessment.valuation.value == 25_000 and assessment.filing.fee == 435

@@ -21,7 +21,7 @@ expect_text() {
 }
 
 expect_exit 0 "$PROGRAM" "$examples/schedule.json" "$examples/lawsuit.json"
-expect_text out '"total": 275.00'
+diff "$examples/output.txt" out
 
 expect_exit 1 "$PROGRAM" "$examples/lawsuit.json" "$examples/schedule.json"
 

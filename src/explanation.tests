@@ -1,0 +1,70 @@
+import ./lawsuit { Lawsuit, Plaintiff }
+import ./samples { test_schedule }
+import ./scale { Increment, Side, Step }
+import ./valuation { Claim }
+
+fn explained(take claims: List<Claim>, schedule: Schedule = test_schedule()) -> Text {
+  lawsuit = Lawsuit { plaintiffs: [Plaintiff { name: "Ann" }], claims }
+  explain(court_fees.assess(lawsuit, schedule), schedule)
+}
+
+// Returns the lines that explain the filing fee, with the table's padding taken out.
+fn filing_lines(value: Money, on_boundary: Side) -> List<Text> {
+  scale = Scale {
+    on_boundary,
+    steps: [
+      Step { from: 0, fee: 10, plus_each: Increment { width: 100, fee: 5 } },
+      Step { from: 950, fee: 60, plus_percent: 2.5 },
+    ],
+  }
+
+  section = filing_section(scale.climb(value, :nearest), value, scale)
+  section.lines()[1..].map(line => line.words().list().join(" "))
+}
+
+test "the step, its boundary and its arithmetic are explained" {
+  expect filing_lines(950, :lower_step) == [
+    "The value is on step 1: 0.00 or more, and at most 950.00.",
+    "It is exactly on a boundary, which the schedule gives to the lower step.",
+    "Fee for the step 10.00",
+    "10 increments of 100.00, at 5.00 each 50.00",
+    "Filing fee 60.00",
+  ]
+  expect filing_lines(1950, :lower_step) == [
+    "The value is on step 2: over 950.00.",
+    "Fee for the step 60.00",
+    "2.5% of the 1,000.00 above its start 25.00",
+    "Filing fee 85.00",
+  ]
+  expect filing_lines(1, :upper_step)[0]
+    == "The value is on step 1: 0.00 or more, and under 950.00."
+  expect filing_lines(950, :upper_step)[0] == "The value is on step 2: 950.00 or more."
+}
+
+test "a boundary is mentioned only if the value is on one" {
+  expect filing_lines(each(200, 950), :upper_step)[1].ends_with("gives to the upper step.")
+  expect filing_lines(each(0, 200.01, 949.99), each(Side.all))[1] == "Fee for the step 10.00"
+}
+
+test "a fixed term says whether it was cut short" {
+  rule = RecurringRule { open_ended_months: 12, fixed_term_max_months: 18 }
+  expect conversion(50, Recurrence { frequency: :half_yearly, payments: 3 }, rule)
+    == "50.00 half-yearly, 3 payments, counted in full"
+  expect conversion(50, Recurrence { frequency: :half_yearly, payments: 4 }, rule)
+    == "50.00 half-yearly, 4 payments, counted for 18 months"
+}
+
+test "an alternative with no rival is pointed out" {
+  text = explained([
+    Claim { name: "a", amount: 1, kind: :alternative, group: "roof" },
+    Claim { name: "b", amount: 2, kind: :alternative, group: "rooof" },
+  ])
+  expect text.contains(`the only alternative in "rooof"`)
+}
+
+test "a name can't add a line or control the terminal" {
+  forged = "x\n\u{1b}[2J"
+  text =
+    explained([Claim { name: forged, amount: 1 }], Schedule { ..test_schedule(), court: forged })
+  expect not text.contains("x\n") and not text.contains("\u{1b}")
+}
