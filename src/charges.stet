@@ -15,7 +15,7 @@ pub data Charge { purpose: Purpose, office: Name, party: Name, owed: Money }
 spec fn owed_cents(charge: Charge) -> Int { charge.owed.units }
 
 // Says that the charges add up to the fee, and that each is within a cent of its plaintiff's share.
-spec fn is_divided(charges: [Charge], fee: Money, plaintiffs: Plaintiffs) -> Bool {
+pub spec fn is_divided(charges: [Charge], fee: Money, plaintiffs: Plaintiffs) -> Bool {
   all_shares = plaintiffs.sum(plaintiff => plaintiff.share)
   charges.size == plaintiffs.size
     and charges.sum(owed_cents) == fee.units

@@ -1,7 +1,7 @@
 // The library's entry point. `assess` takes a lawsuit and a court's schedule, and returns what's
 // payable to each office. It uses no ports.
 import json { Json }
-import ./charges { cents_asked_by }
+import ./charges { cents_asked_by, is_divided }
 import ./lawsuit { Lawsuit }
 import ./money { Money }
 import ./names { Name }
@@ -23,6 +23,14 @@ pub fn assess(lawsuit: Lawsuit, schedule: Schedule) -> Assessment uses nothing {
   claim if succeeds {
     is_valuation_of(result.valuation, lawsuit.claims, schedule.recurring, schedule.rounding)
       and schedule.scale.gives(result.filing, result.valuation.value, schedule.rounding)
+  }
+
+  claim if succeeds {
+    is_divided(
+      result.lines.map(line => line.charge).first_items(lawsuit.plaintiffs.size),
+      result.filing.fee,
+      lawsuit.plaintiffs,
+    )
   }
 
   claim if succeeds {
