@@ -66,7 +66,10 @@ pub fn list(
 
   var charges = divide(:filing, schedule.filing_office, filing_fee, plaintiffs)
   for at, service in services {
+    // The filing fee's parts stay at the front.
     invariant is_divided(charges.first_items(plaintiffs.size), filing_fee, plaintiffs)
+
+    // Each office is owed what it asks for the services so far.
     invariant every office: Name {
       cents_owed_to(office, charges) == cents_asked_by(office, filing_fee, services[..at], schedule)
     }
