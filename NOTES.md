@@ -21,3 +21,23 @@
 5. No cent is lost or charged twice: the parts of a fee add up to it, and each office is sent exactly
    what's payable to it.
 6. Input that's mistaken, or too large to work out exactly, is refused and never given a fee.
+
+## Other rules
+
+- Of alternatives that tie, the first listed is the one shown as counted.
+- An alternative with no rival counts in full, and the explanation points it out, since the claim
+  that it was meant to compete with may not have been marked.
+- A year has 365 daily, 52 weekly or 26 fortnightly payments. Months that hold part of a payment
+  count that part. Arrears are entered as a claim of their own.
+- A value of 0 is on the first step, whichever side the schedule states.
+- Increments are small steps, so their boundaries follow the schedule's side too.
+- Each fee is divided separately. Its odd cents go to the plaintiffs who lost most by rounding down,
+  and among equals to the first listed.
+- A party holds at most one waiver. It's applied to each of their charges separately, and the
+  schedule's rounding is applied to what's left to pay.
+- An office or a party whose charges are all waived is still listed, with 0.00.
+- Names match only if they're spelled exactly alike, including case. Two spellings of an office or a
+  group are two offices or groups.
+- These are refused: an unknown or repeated field, a blank name, two parties with one name, an unknown
+  party, method or waiver, a negative amount or a fraction of a cent, a percentage over 100, a lawsuit
+  with no claim or no plaintiff who has a share, and an amount over 92,233,720,368,547,758.07.
