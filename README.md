@@ -8,9 +8,10 @@ valuation explained. A small command drives it.
     tmp/main examples/schedule.json examples/lawsuit.json
     tmp/main examples/schedule.json examples/lawsuit.json --json
 
-The first run prints [examples/output.txt](examples/output.txt). The example's court and fees are
-made up. The command exits with 1 if it refuses the input, 2 for a wrong option or a file that can't
-be read, and 3 if the output was lost.
+The first run prints [examples/output.txt](examples/output.txt), and the second
+[examples/output.json](examples/output.json). The example's court and fees are made up. The command
+exits with 1 if it refuses the input, 2 for a wrong option or a file that can't be read, and 3 if the
+output was lost.
 
 From Stet, call `court_fees.assess(lawsuit, schedule)`, and pass the result and the same schedule to
 `explanation.explain`. `assess` fails with a `lawsuit.NameError` or `money.TooLarge`.

@@ -4,6 +4,7 @@ import server/scenarios { CommandResult, run_command, write_file }
 const example_schedule: Str = embed "../examples/schedule.json"
 const example_lawsuit: Str = embed "../examples/lawsuit.json"
 const example_output: Str = embed "../examples/output.txt"
+const example_json: Str = embed "../examples/output.json"
 
 fn with_examples(scene: fn()) {
   files = [("schedule", example_schedule), ("lawsuit", example_lawsuit)]
@@ -33,6 +34,25 @@ test "the assessment can be printed as JSON" with scenarios {
     expect assessment.valuation.value == 25_000 and assessment.filing.fee == 435
     expect assessment.payable_to
       == Map.of_pairs([("Clerk of Court", 230), ("Sheriff's Office", 45)])
+  })
+}
+
+// Other programs read these names, so they're compared as text and not through our own types.
+test "the JSON keeps its names and its layout" with scenarios {
+  with_examples(() => {
+    expect run_command("schedule lawsuit --json") == CommandResult { stdout: example_json }
+  })
+}
+
+test "the JSON also keeps the names that the example doesn't use" with scenarios {
+  with_examples(() => {
+    frequency = each("daily", "weekly", "fortnightly", "quarterly", "half_yearly", "yearly")
+    entered = `{"name":"a","amount":1.00,"recurring":{"frequency":"`
+      + frequency
+      + `","payments":2},"kind":"alternative","group":"g"}`
+    write_file("lawsuit", `{"plaintiffs":[{"name":"Ann"}],"claims":[` + entered + "]}")
+    printed = run_command("schedule lawsuit --json").stdout.words().list().join("")
+    expect printed.contains(`"claims":[{"entered":` + entered + `,"value":2.00,"is_counted":true}]`)
   })
 }
 

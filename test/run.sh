@@ -23,6 +23,9 @@ expect_text() {
 expect_exit 0 "$PROGRAM" "$examples/schedule.json" "$examples/lawsuit.json"
 diff "$examples/output.txt" out
 
+expect_exit 0 "$PROGRAM" "$examples/schedule.json" "$examples/lawsuit.json" --json
+diff "$examples/output.json" out
+
 expect_exit 1 "$PROGRAM" "$examples/lawsuit.json" "$examples/schedule.json"
 
 expect_exit 2 "$PROGRAM" "$examples/schedule.json" missing
