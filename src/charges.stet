@@ -15,14 +15,72 @@ pub data Charge { purpose: Purpose, office: Name, party: Name, owed: Money }
 spec fn owed_cents(charge: Charge) -> Int { charge.owed.units }
 
 // Says that the charges add up to the fee, and that each is within a cent of its plaintiff's share.
-pub spec fn is_divided(charges: [Charge], fee: Money, plaintiffs: Plaintiffs) -> Bool {
+pub spec fn is_divided(charges: [Charge], fee_cents: Int, plaintiffs: Plaintiffs) -> Bool {
   all_shares = plaintiffs.sum(plaintiff => plaintiff.share)
   charges.size == plaintiffs.size
-    and charges.sum(owed_cents) == fee.units
+    and charges.sum(owed_cents) == fee_cents
     and every at, charge in charges {
       charge.party == plaintiffs[at].name
-        and (charge.owed.units * all_shares - fee.units * plaintiffs[at].share).abs() < all_shares
+        and (charge.owed.units * all_shares - fee_cents * plaintiffs[at].share).abs() < all_shares
     }
+}
+
+// Says that these are all the charges for one service. A named payer owes the whole of it, and
+// otherwise the plaintiffs divide it.
+spec fn is_service_charged(
+  charges: [Charge],
+  service: Service,
+  plaintiffs: Plaintiffs,
+  schedule: Schedule,
+) -> Bool {
+  method = schedule.service_methods.get(service.method) else return false
+  cents = method.fee.units * service.quantity
+  are_all_for(charges, :service(service), method.office) and match service.paid_by {
+    none => is_divided(charges, cents, plaintiffs)
+    some(payer) =>
+      charges.size == 1 and charges[0].party == payer and charges[0].owed.units == cents
+  }
+}
+
+spec fn are_all_for(charges: [Charge], purpose: Purpose, office: Name) -> Bool {
+  every charge in charges { charge.purpose == purpose and charge.office == office }
+}
+
+// Says that the charges are the parts of the filing fee, then those of each service in turn, and
+// nothing else.
+pub spec fn is_all_charged(
+  charges: [Charge],
+  filing_fee: Money,
+  plaintiffs: Plaintiffs,
+  services: [Service],
+  schedule: Schedule,
+) -> Bool {
+  last = services.last()
+    else return are_all_for(charges, :filing, schedule.filing_office)
+      and is_divided(charges, filing_fee.units, plaintiffs)
+
+  start = charges.size - if last.paid_by is none { plaintiffs.size } else { 1 }
+  start >= 0
+    and is_service_charged(charges[start..], last, plaintiffs, schedule)
+    and is_all_charged(
+      charges[..start],
+      filing_fee,
+      plaintiffs,
+      services[..services.size - 1],
+      schedule,
+    )
+}
+
+// Says that a charge is the party's own: they're its named payer, or it has none and they're a
+// plaintiff who either has a share or is asked for nothing.
+pub spec fn is_liable_for(charge: Charge, plaintiffs: Plaintiffs) -> Bool {
+  if charge.purpose is :service(service) and service.paid_by is some(payer) {
+    return charge.party == payer
+  }
+
+  any plaintiff in plaintiffs {
+    plaintiff.name == charge.party and (plaintiff.share > 0 or charge.owed == 0)
+  }
 }
 
 // What the schedule asks for a service, if it's paid to this office.
@@ -55,7 +113,15 @@ pub fn list(
   schedule: Schedule,
 ) -> List<Charge> {
   claim if succeeds {
-    is_divided(result.first_items(plaintiffs.size), filing_fee, plaintiffs)
+    is_divided(result.first_items(plaintiffs.size), filing_fee.units, plaintiffs)
+  }
+
+  claim if succeeds {
+    is_all_charged(result, filing_fee, plaintiffs, services, schedule)
+  }
+
+  claim if succeeds {
+    every charge in result { is_liable_for(charge, plaintiffs) }
   }
 
   claim if succeeds {
@@ -67,7 +133,10 @@ pub fn list(
   var charges = divide(:filing, schedule.filing_office, filing_fee, plaintiffs)
   for at, service in services {
     // The filing fee's parts stay at the front.
-    invariant is_divided(charges.first_items(plaintiffs.size), filing_fee, plaintiffs)
+    invariant is_divided(charges.first_items(plaintiffs.size), filing_fee.units, plaintiffs)
+
+    invariant is_all_charged(charges, filing_fee, plaintiffs, services[..at], schedule)
+    invariant every charge in charges { is_liable_for(charge, plaintiffs) }
 
     // Each office is owed what it asks for the services so far.
     invariant every office: Name {
@@ -87,6 +156,11 @@ fn for_service(service: Service, plaintiffs: Plaintiffs, schedule: Schedule) -> 
     }
   }
 
+  claim if succeeds { is_service_charged(result, service, plaintiffs, schedule) }
+  claim if succeeds {
+    every charge in result { is_liable_for(charge, plaintiffs) }
+  }
+
   claim if succeeds and service.paid_by is some(payer) {
     every charge in result { charge.party == payer }
   }
@@ -99,7 +173,7 @@ fn for_service(service: Service, plaintiffs: Plaintiffs, schedule: Schedule) -> 
 }
 
 fn divide(purpose: Purpose, office: Name, fee: Money, plaintiffs: Plaintiffs) -> List<Charge> {
-  claim is_divided(result, fee, plaintiffs)
+  claim is_divided(result, fee.units, plaintiffs)
   claim every charge in result { charge.purpose == purpose and charge.office == office }
 
   whole: Amount = fee

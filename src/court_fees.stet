@@ -1,7 +1,7 @@
 // The library's entry point. `assess` takes a lawsuit and a court's schedule, and returns what's
 // payable to each office. It uses no ports.
 import json { Json }
-import ./charges { cents_asked_by, is_divided }
+import ./charges { cents_asked_by, is_all_charged, is_divided, is_liable_for }
 import ./lawsuit { Lawsuit }
 import ./money { Money }
 import ./names { Name }
@@ -28,9 +28,26 @@ pub fn assess(lawsuit: Lawsuit, schedule: Schedule) -> Assessment uses nothing {
   claim if succeeds {
     is_divided(
       result.lines.map(line => line.charge).first_items(lawsuit.plaintiffs.size),
-      result.filing.fee,
+      result.filing.fee.units,
       lawsuit.plaintiffs,
     )
+  }
+
+  // Each charge says what it's really for, which decides how much a waiver takes off, and who owes
+  // it.
+  claim if succeeds {
+    is_all_charged(
+      result.lines.map(line => line.charge),
+      result.filing.fee,
+      lawsuit.plaintiffs,
+      lawsuit.services,
+      schedule,
+    )
+  }
+
+  // Nobody is billed for a fee that they have no part in.
+  claim if succeeds {
+    every line in result.lines { is_liable_for(line.charge, lawsuit.plaintiffs) }
   }
 
   claim if succeeds {
@@ -65,6 +82,7 @@ pub fn assess(lawsuit: Lawsuit, schedule: Schedule) -> Assessment uses nothing {
   filing = schedule.scale.climb(valued.value, schedule.rounding)
   owed = charges.list(filing.fee, lawsuit.plaintiffs, lawsuit.services, schedule)
   lines = waivers.apply(owed, lawsuit.waivers, schedule)
+  prove lines.map(line => line.charge) == owed
   Assessment {
     valuation: valued,
     filing,
