@@ -73,9 +73,9 @@ pub spec fn is_all_charged(
 
 // Says that a charge is the party's own: they're its named payer, or it has none and they're a
 // plaintiff who either has a share or is asked for nothing.
-pub spec fn is_liable_for(charge: Charge, plaintiffs: Plaintiffs) -> Bool {
+pub spec fn is_liable_for(charge: Charge, plaintiffs: Plaintiffs, services: [Service]) -> Bool {
   if charge.purpose is :service(service) and service.paid_by is some(payer) {
-    return charge.party == payer
+    return charge.party == payer and services.has(service)
   }
 
   any plaintiff in plaintiffs {
@@ -121,7 +121,7 @@ pub fn list(
   }
 
   claim if succeeds {
-    every charge in result { is_liable_for(charge, plaintiffs) }
+    every charge in result { is_liable_for(charge, plaintiffs, services) }
   }
 
   claim if succeeds {
@@ -136,7 +136,7 @@ pub fn list(
     invariant is_divided(charges.first_items(plaintiffs.size), filing_fee.units, plaintiffs)
 
     invariant is_all_charged(charges, filing_fee, plaintiffs, services[..at], schedule)
-    invariant every charge in charges { is_liable_for(charge, plaintiffs) }
+    invariant every charge in charges { is_liable_for(charge, plaintiffs, services) }
 
     // Each office is owed what it asks for the services so far.
     invariant every office: Name {
@@ -158,7 +158,7 @@ fn for_service(service: Service, plaintiffs: Plaintiffs, schedule: Schedule) -> 
 
   claim if succeeds { is_service_charged(result, service, plaintiffs, schedule) }
   claim if succeeds {
-    every charge in result { is_liable_for(charge, plaintiffs) }
+    every charge in result { is_liable_for(charge, plaintiffs, [service]) }
   }
 
   claim if succeeds and service.paid_by is some(payer) {

@@ -1,7 +1,7 @@
 // The library's entry point. `assess` takes a lawsuit and a court's schedule, and returns what's
 // payable to each office. It uses no ports.
 import json { Json }
-import ./charges { cents_asked_by, is_all_charged, is_divided, is_liable_for }
+import ./charges { Charge, cents_asked_by, is_all_charged, is_divided, is_liable_for }
 import ./lawsuit { Lawsuit }
 import ./money { Money }
 import ./names { Name }
@@ -33,6 +33,12 @@ pub fn assess(lawsuit: Lawsuit, schedule: Schedule) -> Assessment uses nothing {
     )
   }
 
+  // Charges and waivers are matched by name, so a name has to stand for one party.
+  claim if succeeds { lawsuit.has_clear_parties() }
+  claim if succeeds {
+    every line in result.lines { lawsuit.count_parties_named(line.charge.party) == 1 }
+  }
+
   // Each charge says what it's really for, which decides how much a waiver takes off, and who owes
   // it.
   claim if succeeds {
@@ -47,7 +53,9 @@ pub fn assess(lawsuit: Lawsuit, schedule: Schedule) -> Assessment uses nothing {
 
   // Nobody is billed for a fee that they have no part in.
   claim if succeeds {
-    every line in result.lines { is_liable_for(line.charge, lawsuit.plaintiffs) }
+    every line in result.lines {
+      is_liable_for(line.charge, lawsuit.plaintiffs, lawsuit.services)
+    }
   }
 
   claim if succeeds {
@@ -81,6 +89,10 @@ pub fn assess(lawsuit: Lawsuit, schedule: Schedule) -> Assessment uses nothing {
   valued = valuation.value_claims(lawsuit.claims, schedule.recurring, schedule.rounding)
   filing = schedule.scale.climb(valued.value, schedule.rounding)
   owed = charges.list(filing.fee, lawsuit.plaintiffs, lawsuit.services, schedule)
+  prove every charge in owed { lawsuit.count_parties_named(charge.party) == 1 } by {
+    names_one_party(charge, lawsuit)
+  }
+
   lines = waivers.apply(owed, lawsuit.waivers, schedule)
   prove lines.map(line => line.charge) == owed
   Assessment {
@@ -115,6 +127,11 @@ pub fn is_unaffected(
   }
 
   proof_only(cents_in(before.payable_by, party) == cents_in(after.payable_by, party))
+}
+
+proof fn names_one_party(charge: Charge, lawsuit: Lawsuit) {
+  require lawsuit.has_clear_parties(), is_liable_for(charge, lawsuit.plaintiffs, lawsuit.services)
+  claim lawsuit.count_parties_named(charge.party) == 1
 }
 
 type Grouping = office | party

@@ -49,11 +49,48 @@ pub NameError is Shown {
   }
 }
 
+pub spec fn Lawsuit.count_parties_named(self, name: Name) -> Int {
+  @plaintiffs.count(plaintiff => plaintiff.name == name) + @defendants.count_of(name)
+}
+
+// Says that the name is given as that of someone who is served, pays for a service or holds a
+// waiver.
+spec fn Lawsuit.mentions(self, name: Name) -> Bool {
+  @waivers.has(name) or any service in @services { service.on == name or service.paid_by == name }
+}
+
+// Says that no two parties have one name, and that everyone who is mentioned is a party.
+pub spec fn Lawsuit.has_clear_parties(self) -> Bool {
+  every name: Name {
+    @count_parties_named(name) <= 1
+      and if @mentions(name) { @count_parties_named(name) == 1 } else { true }
+  }
+}
+
+// Says that the error is true of the lawsuit's parties.
+pub spec fn Lawsuit.has_party_error(self, error: NameError) -> Bool {
+  match error {
+    :repeated_party(name) => @count_parties_named(name) > 1
+    :unknown_party(name) => @mentions(name) and @count_parties_named(name) == 0
+    :unknown_method(_) | :unknown_waiver(_) => false
+  }
+}
+
 // Fails unless each mention of a party means exactly one. If two parties had the same name, one's
 // waiver would cover the other's fees.
 pub fn Lawsuit.check_party_names(self) {
+  claim if succeeds { @has_clear_parties() }
+  claim if fails error { @has_party_error(error) }
+
+  names = @plaintiffs.map(plaintiff => plaintiff.name) + @defendants
+  prove every name: Name { names.count_of(name) == @count_parties_named(name) }
+
   var parties = Set<Name>()
-  for name in @plaintiffs.map(plaintiff => plaintiff.name) + @defendants {
+  for at, name in names {
+    invariant every other: Name {
+      names[..at].count_of(other) == if parties.has(other) { 1 } else { 0 }
+    }
+
     if not parties.add(name) { fail NameError.repeated_party(name) }
   }
 
