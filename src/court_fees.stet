@@ -70,6 +70,12 @@ pub fn assess(lawsuit: Lawsuit, schedule: Schedule) -> Assessment uses nothing {
       and result.total.units == result.lines.sum(line => line.payable.units)
   }
 
+  // An office or a party is listed exactly if it has a charge, even one that's all waived.
+  claim if succeeds {
+    lists_names_in(result.payable_to, result.lines, :office)
+      and lists_names_in(result.payable_by, result.lines, :party)
+  }
+
   // Every cent that the schedule asks for an office is either sent there or shown as waived.
   claim if succeeds {
     every office: Name {
@@ -143,6 +149,17 @@ fn Grouping.key(self, line: Line) -> Name {
   }
 }
 
+// This doesn't call `key`, so that a slip there can't change the claims too.
+spec fn is_under(name: Name, line: Line, grouping: Grouping) -> Bool {
+  if grouping == :office { line.charge.office == name } else { line.charge.party == name }
+}
+
+spec fn lists_names_in(totals: Map<Name, Money>, lines: [Line], grouping: Grouping) -> Bool {
+  every name: Name {
+    totals.has(name) == lines.any(line => is_under(name, line, grouping))
+  }
+}
+
 spec fn cents_in(totals: Map<Name, Money>, name: Name) -> Int { totals.get(name)?.units else 0 }
 
 spec fn cents_waived_at(office: Name, lines: [Line]) -> Int {
@@ -152,16 +169,18 @@ spec fn cents_waived_at(office: Name, lines: [Line]) -> Int {
 spec fn is_total_by(totals: Map<Name, Money>, lines: [Line], grouping: Grouping) -> Bool {
   every name: Name {
     cents_in(totals, name)
-      == lines.sum(line => if grouping.key(line) == name { line.payable.units } else { 0 })
+      == lines.sum(line => if is_under(name, line, grouping) { line.payable.units } else { 0 })
   }
 }
 
 fn totals_by(lines: [Line], grouping: Grouping) -> Map<Name, Money> {
   claim if succeeds { is_total_by(result, lines, grouping) }
+  claim if succeeds { lists_names_in(result, lines, grouping) }
 
   var totals = Map<Name, Money>()
   for at, line in lines {
     invariant is_total_by(totals, lines[..at], grouping)
+    invariant lists_names_in(totals, lines[..at], grouping)
 
     edit total = totals.get_or_insert(grouping.key(line), 0)
     total = money.add(total, line.payable)
