@@ -46,6 +46,18 @@ pub spec fn is_rounded(rounded: Int, cents: Int, divisor: Int, rounding: Roundin
   }
 }
 
+// The one number that `is_rounded` allows. It may be too large to be Money.
+pub spec fn rounded_cents(cents: Int, divisor: Int, rounding: Rounding) -> Int {
+  require divisor >= 1
+  claim is_rounded(result, cents, divisor, rounding)
+
+  match rounding {
+    :nearest => (2 * cents + divisor).floor_div(2 * divisor)
+    :down => cents.floor_div(divisor)
+    :up => (cents + divisor - 1).floor_div(divisor)
+  }
+}
+
 // Returns `amount * numerator / denominator`, which is rounded only once.
 pub fn fraction(amount: Money, numerator: Int, denominator: Int, rounding: Rounding) -> Money {
   require numerator >= 0, denominator >= 1
@@ -54,6 +66,7 @@ pub fn fraction(amount: Money, numerator: Int, denominator: Int, rounding: Round
   }
 
   claim if amount.units * numerator <= Int.max_value() * denominator { succeeds }
+  claim fails == (rounded_cents(amount.units * numerator, denominator, rounding) > Int.max_value())
 
   Amount.units(amount.units.mul_div(numerator, denominator, rounding.mode) else fail TooLarge {})
 }

@@ -1,5 +1,5 @@
 // Converts recurring payments into a single value.
-import ./money { Count, Money, Rounding, is_rounded }
+import ./money { Count, Money, Rounding, is_rounded, rounded_cents }
 
 pub table Frequency | per_year: Count {
   daily             | 365
@@ -50,8 +50,19 @@ pub spec fn Recurrence.is_worth(
   is_rounded(value.units, payment.units * counted_twelfths(self, rule), 12, rounding)
 }
 
+pub spec fn Recurrence.worth_cents(
+  self,
+  payment: Money,
+  rule: RecurringRule,
+  rounding: Rounding,
+) -> Int {
+  rounded_cents(payment.units * counted_twelfths(self, rule), 12, rounding)
+}
+
 pub fn Recurrence.value(self, payment: Money, rule: RecurringRule, rounding: Rounding) -> Money {
   claim if succeeds { @is_worth(result, payment, rule, rounding) }
+  claim if succeeds { result.units == @worth_cents(payment, rule, rounding) }
+  claim fails == (@worth_cents(payment, rule, rounding) > Int.max_value())
 
   // A fixed term is never valued above all that would be paid.
   claim if succeeds and @payments is some(payments) { result.units <= payment.units * payments }
@@ -59,8 +70,10 @@ pub fn Recurrence.value(self, payment: Money, rule: RecurringRule, rounding: Rou
   match @counted_span(rule) {
     :payments(payments) => money.times(payment, payments)
     :months(months) => {
-      twelfths = months.checked_mul(@frequency.per_year) else fail money.TooLarge {}
-      money.fraction(payment, twelfths, 12, rounding)
+      // Whole years are taken apart, so that no step overflows unless the value does.
+      per_year = @frequency.per_year
+      in_years = money.times(money.times(payment, months / 12), per_year)
+      money.add(in_years, money.fraction(payment, months % 12 * per_year, 12, rounding))
     }
   }
 }

@@ -29,3 +29,10 @@ test "a limit that falls between payments counts a part of one" {
 test "a value that's too large is refused" {
   expect worth(90_000_000_000_000_000, :monthly, each(2, none)) fails money.TooLarge {}
 }
+
+test "a value that fits is given, however many months count" {
+  rule = RecurringRule { open_ended_months: Int.max_value() }
+  expect Recurrence { frequency: each(Frequency.all) }.value(0, rule, :nearest) == 0
+  expect Recurrence { frequency: :monthly }.value(0.01, rule, :up) == 92_233_720_368_547_758.07
+  expect Recurrence { frequency: :weekly }.value(0.01, rule, :down) fails money.TooLarge {}
+}
