@@ -40,4 +40,6 @@
   group are two offices or groups.
 - These are refused: an unknown or repeated field, a blank name, two parties with one name, an unknown
   party, method or waiver, a negative amount or a fraction of a cent, a percentage over 100, a lawsuit
-  with no claim or no plaintiff who has a share, and an amount over 92,233,720,368,547,758.07.
+  with no claim or no plaintiff who has a share, and an amount over 92,233,720,368,547,758.07. That
+  limit is on each claim's worth, the value, each fee before it's waived, and the total payable.
+- A value that reaches 2^63 increments is refused as too large, even if they cost nothing.

@@ -1,5 +1,5 @@
 // Climbs a stepped scale from a lawsuit's value to its filing fee.
-import ./money { Count, Money, Percent, Rounding, is_percent_of }
+import ./money { Count, Money, Percent, Rounding, is_percent_of, rounded_cents }
 
 // Which of two steps gets a value that's exactly on the boundary between them.
 pub type Side = lower_step | upper_step
@@ -41,14 +41,14 @@ spec fn is_between(value: Int, low: Int, high: Int?, side: Side) -> Bool {
   }
 }
 
-spec fn Scale.is_on_step(self, value: Money, index: Int) -> Bool {
+spec fn Scale.is_on_step(self, value: Int, index: Int) -> Bool {
   step = @steps.get(index) else return false
-  is_between(value.units, step.from.units, @steps.get(index + 1)?.from.units, @on_boundary)
+  is_between(value, step.from.units, @steps.get(index + 1)?.from.units, @on_boundary)
 }
 
 pub spec fn Scale.gives(self, climb: Climb, value: Money, rounding: Rounding) -> Bool {
   step = @steps.get(climb.step_index) else return false
-  @is_on_step(value, climb.step_index)
+  @is_on_step(value.units, climb.step_index)
     and step.from <= value
     and is_percent_of(climb.percent_fee, value - step.from, step.plus_percent, rounding)
     and climb.fee.units == step.fee.units + climb.percent_fee.units + climb.increment_fee.units
@@ -63,11 +63,42 @@ pub spec fn Scale.gives(self, climb: Climb, value: Money, rounding: Rounding) ->
     }
 }
 
+// How many of a step's increments are reached by a value that's this far above the step's start.
+spec fn Step.count_increments(self, excess: Int, side: Side) -> Int {
+  increment = @plus_each else return 0
+  width = increment.width.units
+  if side == :upper_step { excess.floor_div(width) + 1 } else { max(1, excess.ceil_div(width)) }
+}
+
+spec fn Scale.step_for(self, value: Int) -> Step {
+  index = range_list(0, @steps.size).find_where(at => @is_on_step(value, at))
+  @steps[index else 0]
+}
+
+// The filing fee for a value, in cents. This has no limit, so it can say when a fee is too large.
+pub spec fn Scale.fee_cents(self, value: Int, rounding: Rounding) -> Int {
+  step = @step_for(value)
+  excess = value - step.from.units
+  step.fee.units
+    + rounded_cents(excess * step.plus_percent.units, 1_000_000, rounding)
+    + step.count_increments(excess, @on_boundary) * (step.plus_each?.fee.units else 0)
+}
+
+// Says that the fee is more than Money can hold, or that there are too many increments to count.
+pub spec fn Scale.is_fee_too_large(self, value: Int, rounding: Rounding) -> Bool {
+  step = @step_for(value)
+  @fee_cents(value, rounding) > Int.max_value()
+    or step.count_increments(value - step.from.units, @on_boundary) > Int.max_value()
+}
+
 pub fn Scale.climb(self, value: Money, rounding: Rounding) -> Climb {
   claim if succeeds { @gives(result, value, rounding) }
+  claim if succeeds { result.fee.units == @fee_cents(value.units, rounding) }
+  claim fails == @is_fee_too_large(value.units, rounding)
 
   step_index = @find_step(value)
   step = @steps[step_index]
+  prove step == @step_for(value.units)
   excess: Money = value - step.from
   percent_fee = money.percent_of(excess, step.plus_percent, rounding)
 
@@ -82,7 +113,12 @@ pub fn Scale.climb(self, value: Money, rounding: Rounding) -> Climb {
 }
 
 fn Scale.find_step(self, value: Money) -> Size {
-  claim @is_on_step(value, result)
+  claim @is_on_step(value.units, result)
+
+  // No other step could be said to hold the value.
+  claim every at in 0..@steps.size {
+    if @is_on_step(value.units, at) { at == result }
+  }
 
   // A value on a boundary never lands on the side that the schedule didn't state.
   claim every at in 1..@steps.size {

@@ -39,3 +39,12 @@ test "a fee that's too large is refused" {
   scale = Scale { on_boundary: each(Side.all), steps: [step] }
   expect scale.climb(92_233_720_368_547_758.07, :nearest) fails money.TooLarge {}
 }
+
+test "increments are refused if there are too many to count, even if they're free" {
+  step = Step { from: 0, fee: 7, plus_each: Increment { width: 0.01, fee: 0 } }
+  largest: Money = 92_233_720_368_547_758.07
+  expect Scale { on_boundary: :lower_step, steps: [step] }.climb(largest, :nearest).fee == 7
+  expect Scale { on_boundary: :upper_step, steps: [step] }.climb(
+    largest, :nearest,
+  ) fails money.TooLarge {}
+}

@@ -56,8 +56,39 @@ pub spec fn is_valuation_of(
     }
 }
 
+// What a claim is worth on its own. Like `value_cents`, this has no limit, so it can say when an
+// amount is too large.
+spec fn worth_cents(entered: Claim, rule: RecurringRule, rounding: Rounding) -> Int {
+  recurrence = entered.recurring else return entered.amount.units
+  recurrence.worth_cents(entered.amount, rule, rounding)
+}
+
+// What the claim at this position adds to the value, which is nothing if a rival beats it.
+spec fn added_cents(claims: [Claim], at: Int, rule: RecurringRule, rounding: Rounding) -> Int {
+  entered = claims.get(at) else return 0
+  worth = worth_cents(entered, rule, rounding)
+  is_beaten = any other, rival in claims {
+    rival_worth = worth_cents(rival, rule, rounding)
+    are_rivals(rival, entered) and (rival_worth > worth or (rival_worth == worth and other < at))
+  }
+
+  if is_beaten { 0 } else { worth }
+}
+
+pub spec fn value_cents(claims: [Claim], rule: RecurringRule, rounding: Rounding) -> Int {
+  range_list(0, claims.size).sum(at => added_cents(claims, at, rule, rounding))
+}
+
+// Says that a claim, or the value of the whole lawsuit, is more than Money can hold.
+pub spec fn is_value_too_large(claims: [Claim], rule: RecurringRule, rounding: Rounding) -> Bool {
+  value_cents(claims, rule, rounding) > Int.max_value()
+    or any entered in claims { worth_cents(entered, rule, rounding) > Int.max_value() }
+}
+
 pub fn value_claims(claims: [Claim], rule: RecurringRule, rounding: Rounding) -> Valuation {
   claim if succeeds { is_valuation_of(result, claims, rule, rounding) }
+  claim if succeeds { result.value.units == value_cents(claims, rule, rounding) }
+  claim fails == is_value_too_large(claims, rule, rounding)
 
   // However the claims are marked, the lawsuit is never valued below any one of them.
   claim if succeeds {
@@ -72,11 +103,18 @@ pub fn value_claims(claims: [Claim], rule: RecurringRule, rounding: Rounding) ->
     is_counted: claims[at].kind == :cumulative or largest.get(claims[at].group) == at,
   })
 
+  prove every at, each_claim in valued {
+    counted_cents(each_claim) == added_cents(claims, at, rule, rounding)
+  }
+
+  prove valued.sum(counted_cents) == value_cents(claims, rule, rounding)
   Valuation { value: counted_total(valued), claims: valued }
 }
 
 fn Claim.value(self, rule: RecurringRule, rounding: Rounding) -> Money {
   claim if succeeds { is_value_of(result, self, rule, rounding) }
+  claim if succeeds { result.units == worth_cents(self, rule, rounding) }
+  claim fails == (worth_cents(self, rule, rounding) > Int.max_value())
 
   recurrence = @recurring else return @amount
   recurrence.value(@amount, rule, rounding)
