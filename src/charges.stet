@@ -12,7 +12,7 @@ pub Purpose is Json { tag = :member("kind") }
 // One party's part of one fee.
 pub data Charge { purpose: Purpose, office: Name, party: Name, owed: Money }
 
-spec fn owed_cents(charge: Charge) -> Int { charge.owed.units }
+pub spec fn owed_cents(charge: Charge) -> Int { charge.owed.units }
 
 // Says that the charges add up to the fee, and that each is within a cent of its plaintiff's share.
 pub spec fn is_divided(charges: [Charge], fee_cents: Int, plaintiffs: Plaintiffs) -> Bool {
@@ -89,6 +89,14 @@ spec fn service_cents(service: Service, schedule: Schedule, office: Name) -> Int
   if method.office == office { method.fee.units * service.quantity } else { 0 }
 }
 
+// What the schedule asks for a service, whichever office it's paid to.
+pub spec fn price_cents(service: Service, schedule: Schedule) -> Int {
+  claim result >= 0
+
+  method = schedule.service_methods.get(service.method) else return 0
+  method.fee.units * service.quantity
+}
+
 pub spec fn cents_owed_to(office: Name, charges: [Charge]) -> Int {
   charges.sum(charge => if charge.office == office { charge.owed.units } else { 0 })
 }
@@ -130,6 +138,25 @@ pub fn list(
     }
   }
 
+  claim if succeeds {
+    result.sum(owed_cents)
+      == filing_fee.units + services.sum(service => price_cents(service, schedule))
+  }
+
+  claim if succeeds {
+    every service in services { schedule.service_methods.has(service.method) }
+  }
+
+  claim if fails NameError(error) {
+    error is :unknown_method(name)
+      and not schedule.service_methods.has(name)
+      and services.any(service => service.method == name)
+  }
+
+  claim if fails money.TooLarge(_) {
+    services.any(service => price_cents(service, schedule) > Int.max_value())
+  }
+
   var charges = divide(:filing, schedule.filing_office, filing_fee, plaintiffs)
   for at, service in services {
     // The filing fee's parts stay at the front.
@@ -142,6 +169,9 @@ pub fn list(
     invariant every office: Name {
       cents_owed_to(office, charges) == cents_asked_by(office, filing_fee, services[..at], schedule)
     }
+
+    invariant charges.sum(owed_cents)
+      == filing_fee.units + services[..at].sum(done => price_cents(done, schedule))
 
     charges.append(for_service(service, plaintiffs, schedule))
   }
@@ -164,6 +194,8 @@ fn for_service(service: Service, plaintiffs: Plaintiffs, schedule: Schedule) -> 
   claim if succeeds and service.paid_by is some(payer) {
     every charge in result { charge.party == payer }
   }
+
+  claim if succeeds { result.sum(owed_cents) == price_cents(service, schedule) }
 
   method =
     schedule.service_methods.get(service.method) else fail NameError.unknown_method(service.method)

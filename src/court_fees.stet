@@ -1,13 +1,15 @@
 // The library's entry point. `assess` takes a lawsuit and a court's schedule, and returns what's
 // payable to each office. It uses no ports.
 import json { Json }
-import ./charges { Charge, cents_asked_by, is_all_charged, is_divided, is_liable_for }
-import ./lawsuit { Lawsuit }
+import ./charges {
+  Charge, cents_asked_by, is_all_charged, is_divided, is_liable_for, owed_cents, price_cents,
+}
+import ./lawsuit { Lawsuit, NameError }
 import ./money { Money }
 import ./names { Name }
 import ./scale { Climb }
 import ./schedule { Schedule }
-import ./valuation { Valuation, is_valuation_of }
+import ./valuation { Valuation, is_valuation_of, is_value_too_large, value_cents }
 import ./waivers { Line, is_line_for }
 
 pub data Assessment is Json {
@@ -20,6 +22,14 @@ pub data Assessment is Json {
 }
 
 pub fn assess(lawsuit: Lawsuit, schedule: Schedule) -> Assessment uses nothing {
+  // A lawsuit is refused if a name is mistaken, and otherwise only if an amount is too large.
+  claim if succeeds { has_right_names(lawsuit, schedule) }
+  claim if has_right_names(lawsuit, schedule) and not is_too_large(lawsuit, schedule) { succeeds }
+
+  // The reason that's given is true.
+  claim if fails NameError(error) { has_name_error(lawsuit, schedule, error) }
+  claim if fails money.TooLarge(_) { is_too_large(lawsuit, schedule) }
+
   claim if succeeds {
     is_valuation_of(result.valuation, lawsuit.claims, schedule.recurring, schedule.rounding)
       and schedule.scale.gives(result.filing, result.valuation.value, schedule.rounding)
@@ -31,6 +41,16 @@ pub fn assess(lawsuit: Lawsuit, schedule: Schedule) -> Assessment uses nothing {
       result.filing.fee.units,
       lawsuit.plaintiffs,
     )
+  }
+
+  // The waivers have no say in the filing fee or in who owes what. `is_unaffected` rests on this.
+  claim if succeeds {
+    result.valuation.value.units
+        == value_cents(lawsuit.claims, schedule.recurring, schedule.rounding)
+      and result.filing.fee.units
+        == schedule.scale.fee_cents(result.valuation.value.units, schedule.rounding)
+      and result.lines.map(line => line.charge)
+        == charges.list(result.filing.fee, lawsuit.plaintiffs, lawsuit.services, schedule)
   }
 
   // Charges and waivers are matched by name, so a name has to stand for one party.
@@ -101,6 +121,8 @@ pub fn assess(lawsuit: Lawsuit, schedule: Schedule) -> Assessment uses nothing {
 
   lines = waivers.apply(owed, lawsuit.waivers, schedule)
   prove lines.map(line => line.charge) == owed
+  prove lines.sum(line => line.payable.units) <= owed.sum(owed_cents)
+  proof nothing_is_lost(lines, owed)
   Assessment {
     valuation: valued,
     filing,
@@ -124,8 +146,8 @@ pub fn is_unaffected(
 
   before = assess(lawsuit, schedule)
   after = assess(Lawsuit { ..lawsuit, waivers: changed }, schedule)
-  prove before.valuation == after.valuation
-  prove before.filing == after.filing
+  prove before.filing.fee == after.filing.fee
+  prove before.lines.map(line => line.charge) == after.lines.map(line => line.charge)
   prove before.lines.size == after.lines.size
   prove every at, line in before.lines { line.charge == after.lines[at].charge }
   prove every at, line in before.lines {
@@ -133,6 +155,45 @@ pub fn is_unaffected(
   }
 
   proof_only(cents_in(before.payable_by, party) == cents_in(after.payable_by, party))
+}
+
+spec fn has_right_names(lawsuit: Lawsuit, schedule: Schedule) -> Bool {
+  lawsuit.has_clear_parties()
+    and every service in lawsuit.services { schedule.service_methods.has(service.method) }
+    and every _, name in lawsuit.waivers { schedule.waivers.has(name) }
+}
+
+spec fn has_name_error(lawsuit: Lawsuit, schedule: Schedule, error: NameError) -> Bool {
+  match error {
+    :repeated_party(_) | :unknown_party(_) => lawsuit.has_party_error(error)
+    :unknown_method(name) => not schedule.service_methods.has(name)
+      and lawsuit.services.any(service => service.method == name)
+    :unknown_waiver(name) => not schedule.waivers.has(name)
+      and any _, held in lawsuit.waivers { held == name }
+  }
+}
+
+// Says that a claim, the value, the count of increments or all the fees together, before any
+// waiver, are more than can be held.
+spec fn is_too_large(lawsuit: Lawsuit, schedule: Schedule) -> Bool {
+  value = value_cents(lawsuit.claims, schedule.recurring, schedule.rounding)
+  fees = schedule.scale.fee_cents(value, schedule.rounding)
+    + lawsuit.services.sum(service => price_cents(service, schedule))
+  is_value_too_large(lawsuit.claims, schedule.recurring, schedule.rounding)
+    or schedule.scale.is_fee_too_large(value, schedule.rounding)
+    or fees > Int.max_value()
+}
+
+proof fn nothing_is_lost(lines: [Line], owed: [Charge]) {
+  require lines.size == owed.size
+  require every at, line in lines {
+    line.charge == owed[at] and line.waived.units + line.payable.units == owed[at].owed.units
+  }
+
+  claim every office: Name {
+    cents_under(office, lines, :office) + cents_waived_at(office, lines)
+      == charges.cents_owed_to(office, owed)
+  }
 }
 
 proof fn names_one_party(charge: Charge, lawsuit: Lawsuit) {
@@ -166,16 +227,18 @@ spec fn cents_waived_at(office: Name, lines: [Line]) -> Int {
   lines.sum(line => if line.charge.office == office { line.waived.units } else { 0 })
 }
 
+spec fn cents_under(name: Name, lines: [Line], grouping: Grouping) -> Int {
+  lines.sum(line => if is_under(name, line, grouping) { line.payable.units } else { 0 })
+}
+
 spec fn is_total_by(totals: Map<Name, Money>, lines: [Line], grouping: Grouping) -> Bool {
-  every name: Name {
-    cents_in(totals, name)
-      == lines.sum(line => if is_under(name, line, grouping) { line.payable.units } else { 0 })
-  }
+  every name: Name { cents_in(totals, name) == cents_under(name, lines, grouping) }
 }
 
 fn totals_by(lines: [Line], grouping: Grouping) -> Map<Name, Money> {
   claim if succeeds { is_total_by(result, lines, grouping) }
   claim if succeeds { lists_names_in(result, lines, grouping) }
+  claim if fails { lines.sum(line => line.payable.units) > Int.max_value() }
 
   var totals = Map<Name, Money>()
   for at, line in lines {
@@ -191,6 +254,7 @@ fn totals_by(lines: [Line], grouping: Grouping) -> Map<Name, Money> {
 
 fn total_payable(lines: [Line]) -> Money {
   claim if succeeds { result.units == lines.sum(line => line.payable.units) }
+  claim fails == (lines.sum(line => line.payable.units) > Int.max_value())
 
   var total: Money = 0
   for line in lines { total = money.add(total, line.payable) }

@@ -32,3 +32,25 @@ test "a lawsuit whose parties are unclear gets no fee" {
   lawsuit = Lawsuit { ..ann_and_bo(1), defendants: ["Cy", "Ann"] }
   expect assess(lawsuit, test_schedule()) fails NameError.repeated_party("Ann")
 }
+
+test "a total is refused only if what's payable is too large" {
+  // Each of these costs a little over half of the largest amount.
+  dear = Service { on: "Cy", method: "sheriff", quantity: 1_200_000_000_000_000, paid_by: "Ann" }
+  lawsuit = Lawsuit {
+    ..ann_and_bo(1),
+    services: [dear, Service { ..dear, paid_by: each("Ann", "Bo") }],
+  }
+
+  expect assess(lawsuit, test_schedule()) fails money.TooLarge {}
+
+  waived = Lawsuit { ..lawsuit, waivers: Map.of_pairs([("Ann", "full")]) }
+  bo_serves = lawsuit.services[1].paid_by == "Bo"
+  expect assess(waived, test_schedule()).total
+    == if bo_serves { 48_000_000_000_000_050 } else { 50 }
+}
+
+test "a service whose fee is too large is refused, even if it would be waived" {
+  dear = Service { on: "Cy", method: "sheriff", quantity: Int.max_value(), paid_by: "Ann" }
+  lawsuit = Lawsuit { ..ann_and_bo(1), services: [dear], waivers: Map.of_pairs([("Ann", "full")]) }
+  expect assess(lawsuit, test_schedule()) fails money.TooLarge {}
+}

@@ -11,6 +11,12 @@ pub data Line { charge: Charge, waiver: Name?, waived: Money, payable: Money }
 // `held` gives the name of each party's waiver, for those who have one.
 pub fn apply(charges: [Charge], held: Map<Name, Name>, schedule: Schedule) -> List<Line> {
   claim fails == any _, name in held { not schedule.waivers.has(name) }
+  claim if fails error {
+    error is :unknown_waiver(name)
+      and not schedule.waivers.has(name)
+      and any _, given in held { given == name }
+  }
+
   claim if succeeds {
     result.size == charges.size and every at, line in result {
       is_line_for(line, charges[at], held.get(charges[at].party), schedule)
