@@ -6,7 +6,7 @@ import ./court_fees { Assessment }
 import ./money { Money }
 import ./names { Name }
 import ./recurring { Recurrence, RecurringRule }
-import ./scale { Climb, Scale }
+import ./scale { Climb, Scale, StepRange }
 import ./schedule { Schedule }
 import ./valuation { Valuation, ValuedClaim }
 import ./waivers { Line }
@@ -68,8 +68,9 @@ fn conversion(payment: Money, recurrence: Recurrence, rule: RecurringRule) -> Te
 fn filing_section(climb: Climb, value: Money, scale: Scale) -> Text {
   step = scale.steps[climb.step_index]
   var text = "Filing fee\n"
-  text += "  The value is on step {climb.step_index + 1}: {step_range(scale, climb.step_index)}.\n"
-  if is_on_boundary(value, scale, climb.step_index) {
+  range = describe_range(scale.range_of(climb.step_index))
+  text += "  The value is on step {climb.step_index + 1}: {range}.\n"
+  if scale.is_on_boundary(value) {
     side = scale.on_boundary.name.replace("_", " ")
     text += "  It is exactly on a boundary, which the schedule gives to the {side}.\n"
   }
@@ -95,19 +96,10 @@ fn filing_section(climb: Climb, value: Money, scale: Scale) -> Text {
   text + indented_table(rows, [:left, :right])
 }
 
-fn step_range(scale: Scale, index: Size) -> Text {
-  is_lower = scale.on_boundary == :lower_step
-  start = amount(scale.steps[index].from)
-  low = if is_lower and index > 0 { "over {start}" } else { "{start} or more" }
-  next = scale.steps.get(index + 1) else return low
-  "{low}, and {if is_lower { "at most" } else { "under" }} {amount(next.from)}"
-}
-
-fn is_on_boundary(value: Money, scale: Scale, index: Size) -> Bool {
-  step = scale.steps[index]
-  if value == 0 { return false }
-  if value == step.from or scale.steps.get(index + 1)?.from == value { return true }
-  step.plus_each is some(increment) and (value - step.from) % increment.width == 0
+fn describe_range(range: StepRange) -> Text {
+  low = if range.includes_low { "{amount(range.low)} or more" } else { "over {amount(range.low)}" }
+  high = range.high else return low
+  "{low}, and {if range.includes_high { "at most" } else { "under" }} {amount(high)}"
 }
 
 fn charges_section(lines: [Line]) -> Text {

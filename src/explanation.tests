@@ -46,6 +46,54 @@ test "a boundary is mentioned only if the value is on one" {
   expect filing_lines(each(0, 200.01, 949.99), each(Side.all))[1] == "Fee for the step 10.00"
 }
 
+// Reads a printed range as a clerk would, and returns true if the value is in it.
+fn is_in_words(value: Money, range: Str) -> Bool {
+  range.split_text(", and ").all(limit => match limit.words().list() {
+    ["over", low] => value > parse_amount(low)
+    [low, "or", "more"] => value >= parse_amount(low)
+    ["at", "most", high] => value <= parse_amount(high)
+    ["under", high] => value < parse_amount(high)
+    else => panic("not a limit: {limit}")
+  })
+}
+
+fn parse_amount(text: Str) -> money.Amount {
+  money.Amount.units(text.replace(",", "").replace(".", "").to_int() else panic("not an amount"))
+}
+
+type Cents = Int where 1 <= it <= 6
+
+test "what's printed about a step agrees with the fee, for every value on a small scale" (
+  drawn_steps: [(Cents, Cents?); 3],
+  on_boundary: Side,
+) {
+  var steps = List<Step>(), from = 0
+  for (length, width) in drawn_steps {
+    // No two steps or increments have the same fee.
+    steps.push(Step {
+      from: money.Amount.units(from),
+      fee: money.Amount(100 * from),
+      plus_each: width.map(cents => Increment { width: money.Amount.units(cents), fee: 1 }),
+    })
+
+    from += length
+  }
+
+  scale = Scale { on_boundary, steps }
+  values: List<Money> = List.filled_by(from + 2, cents => money.Amount.units(cents))
+  for value in values {
+    climb = scale.climb(value, :nearest)
+    lines = filing_section(climb, value, scale).lines()
+    range = lines[1].trim_prefix("  The value is on step {climb.step_index + 1}: ").trim_suffix(".")
+    expect values.filter(other => is_in_words(other, range))
+      == values.filter(other => scale.climb(other, :nearest).step_index == climb.step_index)
+
+    fees = Side.all.map(side => Scale { on_boundary: side, steps }.climb(value, :nearest).fee)
+    expect lines[2].contains("exactly on a boundary") == (fees[0] != fees[1])
+    expect lines[lines.size - 1].words().list() == ["Filing", "fee", amount(climb.fee)]
+  }
+}
+
 test "a fixed term says whether it was cut short" {
   rule = RecurringRule { open_ended_months: 12, fixed_term_max_months: 18 }
   expect conversion(50, Recurrence { frequency: :half_yearly, payments: 3 }, rule)

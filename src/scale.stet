@@ -31,6 +31,15 @@ pub data Climb {
   fee: Money,
 }
 
+// The values that a step holds. The last step has no `high`.
+pub data StepRange { low: Money, includes_low: Bool, high: Money?, includes_high: Bool }
+
+spec fn StepRange.holds(self, value: Money) -> Bool {
+  if value < @low or (value == @low and not @includes_low) { return false }
+  high = @high else return true
+  value < high or (value == high and @includes_high)
+}
+
 // Says that a value, in cents, belongs to the step that runs from `low` to `high`. There's no step
 // below 0, so 0 is not a boundary.
 spec fn is_between(value: Int, low: Int, high: Int?, side: Side) -> Bool {
@@ -110,6 +119,37 @@ pub fn Scale.climb(self, value: Money, rounding: Rounding) -> Climb {
 
   fee = money.add(money.add(step.fee, percent_fee), increment_fee)
   Climb { step_index, percent_fee, increments, increment_fee, fee }
+}
+
+pub fn Scale.range_of(self, index: Size) -> StepRange {
+  require index < @steps.size
+
+  // The range has just the values that `climb` charges by this step.
+  claim every value: Money { result.holds(value) == (@find_step(value) == index) }
+
+  StepRange {
+    low: @steps[index].from,
+    includes_low: @on_boundary == :upper_step or index == 0,
+    high: @steps.get(index + 1)?.from,
+    includes_high: @on_boundary == :lower_step,
+  }
+}
+
+// Returns true if the value is exactly between two steps, or two increments.
+pub fn Scale.is_on_boundary(self, value: Money) -> Bool {
+  // That's so exactly when the schedule's side makes a difference to the climb.
+  claim every rounding: Rounding {
+    if Scale { ..self, on_boundary: :lower_step }.climb(value, rounding) returns lower
+        and Scale { ..self, on_boundary: :upper_step }.climb(value, rounding) returns upper {
+      result == (lower != upper)
+    }
+  }
+
+  if value == 0 { return false }
+  index = @find_step(value)
+  step = @steps[index]
+  if value == step.from or @steps.get(index + 1)?.from == value { return true }
+  step.plus_each is some(increment) and (value - step.from).units % increment.width.units == 0
 }
 
 fn Scale.find_step(self, value: Money) -> Size {
