@@ -14,7 +14,8 @@ exits with 1 if it refuses the input, 2 for a wrong option or a file that can't 
 output was lost.
 
 From Stet, call `court_fees.assess(lawsuit, schedule)`, and pass the result and the same schedule to
-`explanation.explain`. `assess` fails with a `lawsuit.NameError` or `money.TooLarge`.
+`explanation.explain`. `assess` fails with a `lawsuit.NameError` or `money.TooLarge`, and
+`explain` with `explanation.WrongSchedule`.
 [examples/demo.stet](examples/demo.stet) is a whole program:
 
     stet build examples/demo.stet -o tmp/demo

@@ -13,8 +13,18 @@ import ./waivers { Line }
 
 type Row = List<Text>
 
-// `schedule` has to be the one that the assessment was made under.
+pub data WrongSchedule {}
+
+pub WrongSchedule is Shown {
+  fn text(self) -> Text { "the assessment wasn't made under this schedule" }
+}
+
+// `schedule` has to be the one that the assessment was made under. This fails if it would have
+// given other figures, since the reasons that are printed wouldn't be true of them.
 pub fn explain(assessment: Assessment, schedule: Schedule) -> Text {
+  claim fails == not assessment.follows(schedule)
+
+  if not assessment.follows(schedule) { fail WrongSchedule {} }
   sections: List<Text> = [
     printf.replace_control_chars("{schedule.court} (amounts in {schedule.currency})") + "\n",
     valuation_section(assessment.valuation, schedule.recurring),

@@ -116,3 +116,25 @@ test "a name can't add a line or control the terminal" {
     explained([Claim { name: forged, amount: 1 }], Schedule { ..test_schedule(), court: forged })
   expect not text.contains("x\n") and not text.contains("\u{1b}")
 }
+
+test "a schedule that would have given other figures is refused" {
+  rent = Claim { name: "rent", amount: 250, recurring: Recurrence { frequency: :quarterly } }
+  lawsuit = Lawsuit { plaintiffs: [Plaintiff { name: "Ann" }], claims: [rent] }
+
+  // The value is 1,000.00, which is on the boundary and so on the second step.
+  steps = test_schedule().scale.steps
+  court = Schedule { ..test_schedule(), scale: Scale { on_boundary: :upper_step, steps } }
+  assessment = court_fees.assess(lawsuit, court)
+  expect explain(assessment, court).contains("on step 2: 1,000.00 or more.")
+
+  scale = each(
+    Scale { on_boundary: :upper_step, steps: [steps[0]] },
+    Scale { on_boundary: :lower_step, steps },
+    Scale { on_boundary: :upper_step, steps: [steps[0], Step { from: 2000, fee: 250 }] },
+    Scale { on_boundary: :upper_step, steps: [steps[0], Step { from: 1000, fee: 251 }] },
+  )
+  expect explain(assessment, Schedule { ..court, scale }) fails WrongSchedule {}
+
+  recurring = RecurringRule { open_ended_months: each(24, Int.max_value()) }
+  expect explain(assessment, Schedule { ..court, recurring }) fails WrongSchedule {}
+}

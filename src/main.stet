@@ -40,7 +40,7 @@ fn run(options: Options) {
   output = if options.as_json {
     json.pretty(json.encode(assessment)) + "\n"
   } else {
-    explanation.explain(assessment, schedule)
+    explanation.explain(assessment, schedule) catch e { panic("{e}") }
   }
 
   io.with_stdout(print => print(output)) catch e {

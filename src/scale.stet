@@ -105,6 +105,11 @@ pub fn Scale.climb(self, value: Money, rounding: Rounding) -> Climb {
   claim if succeeds { result.fee.units == @fee_cents(value.units, rounding) }
   claim fails == @is_fee_too_large(value.units, rounding)
 
+  // The rules allow only one answer, and if there is one, it's returned.
+  claim every other: Climb {
+    if @gives(other, value, rounding) { succeeds and result == other }
+  }
+
   step_index = @find_step(value)
   step = @steps[step_index]
   prove step == @step_for(value.units)
