@@ -83,6 +83,11 @@ pub spec fn is_liable_for(charge: Charge, plaintiffs: Plaintiffs, services: [Ser
   }
 }
 
+pub spec fn has_known_method(charge: Charge, schedule: Schedule) -> Bool {
+  :service(service) = charge.purpose else return true
+  schedule.service_methods.has(service.method)
+}
+
 // What the schedule asks for a service, if it's paid to this office.
 spec fn service_cents(service: Service, schedule: Schedule, office: Name) -> Int {
   method = schedule.service_methods.get(service.method) else return 0
@@ -147,6 +152,10 @@ pub fn list(
     every service in services { schedule.service_methods.has(service.method) }
   }
 
+  claim if succeeds {
+    every charge in result { has_known_method(charge, schedule) }
+  }
+
   claim if fails NameError(error) {
     error is :unknown_method(name)
       and not schedule.service_methods.has(name)
@@ -172,6 +181,8 @@ pub fn list(
 
     invariant charges.sum(owed_cents)
       == filing_fee.units + services[..at].sum(done => price_cents(done, schedule))
+
+    invariant every charge in charges { has_known_method(charge, schedule) }
 
     charges.append(for_service(service, plaintiffs, schedule))
   }

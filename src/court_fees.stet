@@ -22,6 +22,9 @@ pub data Assessment is Json {
 }
 
 pub fn assess(lawsuit: Lawsuit, schedule: Schedule) -> Assessment uses nothing {
+  claim never panics
+  claim terminates
+
   // A lawsuit is refused if a name is mistaken, and otherwise only if an amount is too large.
   claim if succeeds { has_right_names(lawsuit, schedule) }
   claim if has_right_names(lawsuit, schedule) and not is_too_large(lawsuit, schedule) { succeeds }

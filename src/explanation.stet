@@ -22,6 +22,7 @@ pub WrongSchedule is Shown {
 // `schedule` has to be the one that the assessment was made under. This fails if it would have
 // given other figures, since the reasons that are printed wouldn't be true of them.
 pub fn explain(assessment: Assessment, schedule: Schedule) -> Text {
+  claim never panics
   claim fails == not assessment.follows(schedule)
 
   if not assessment.follows(schedule) { fail WrongSchedule {} }
@@ -38,7 +39,11 @@ pub fn explain(assessment: Assessment, schedule: Schedule) -> Text {
 
 fn valuation_section(valuation: Valuation, rule: RecurringRule) -> Text {
   var group_sizes = Map<Name?, Int>()
-  for valued in valuation.claims {
+  for at, valued in valuation.claims {
+    invariant every seen in valuation.claims[..at] {
+      if seen.entered.kind == :alternative { group_sizes.has(seen.entered.group) }
+    }
+
     if valued.entered.kind == :alternative { group_sizes.increment(valued.entered.group) }
   }
 
@@ -57,6 +62,8 @@ fn valuation_section(valuation: Valuation, rule: RecurringRule) -> Text {
 }
 
 fn standing(valued: ValuedClaim, group_sizes: Map<Name?, Int>) -> Text {
+  require valued.entered.kind == :cumulative or group_sizes.has(valued.entered.group)
+
   if valued.entered.kind == :cumulative { return "cumulative" }
   in_group = if valued.entered.group is some(group) { " in \"{group}\"" } else { "" }
 

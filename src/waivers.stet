@@ -1,5 +1,5 @@
 // Applies each party's waiver to that party's own charges.
-import ./charges { Charge }
+import ./charges { Charge, has_known_method }
 import ./lawsuit { NameError }
 import ./money { Money, Percent, is_percent_of }
 import ./names { Name }
@@ -10,6 +10,7 @@ pub data Line { charge: Charge, waiver: Name?, waived: Money, payable: Money }
 
 // `held` gives the name of each party's waiver, for those who have one.
 pub fn apply(charges: [Charge], held: Map<Name, Name>, schedule: Schedule) -> List<Line> {
+  proved require every charge in charges { has_known_method(charge, schedule) }
   claim fails == any _, name in held { not schedule.waivers.has(name) }
   claim if fails error {
     error is :unknown_waiver(name)
