@@ -89,6 +89,66 @@ test "a mistake in the lawsuit is refused" with scenarios {
   })
 }
 
+test "an unclear party or waiver is refused" with scenarios {
+  with_examples(() => {
+    expect refusal("lawsuit", "Corbel Ltd", each("", " ", "\u{a0}"))
+      == `"defendants[0]": can't be blank`
+    expect refusal("lawsuit", `"Dan Moss"]`, `"Ann Ito"]`) == `two parties are named "Ann Ito"`
+    expect refusal("lawsuit", `"legal aid"`, `"legal aid", "Ann Ito": "low income"`)
+      .ends_with("appears twice")
+
+    // The name is quoted in the message, where it mustn't control the terminal.
+    expect refusal("lawsuit", "legal aid", `\n\u001b[2J`)
+      == `the schedule has no waiver named "\x0a\x1b[2J"`
+  })
+}
+
+test "a number that's out of range is refused" with scenarios {
+  with_examples(() => {
+    expect refusal("lawsuit", "4200", "92233720368547758.08")
+      == `"claims[0].amount": is out of range`
+    expect refusal("lawsuit", `"Bo Reyes" }]`, `"Bo Reyes", "share": -1 }]`)
+      == `"plaintiffs[1].share": can't be negative`
+    expect refusal("lawsuit", `"quantity": 2`, `"quantity": 0`)
+      == `"services[1].quantity": must be at least 1`
+    expect refusal("lawsuit", `"monthly"`, `"monthly", "payments": 0`)
+      == `"claims[1].recurring.payments": must be at least 1`
+    expect refusal("schedule", `months": 12`, `months": 0`)
+      == `"recurring.open_ended_months": must be at least 1`
+    expect refusal("schedule", "12.50", "-1").ends_with("can't be negative")
+    expect refusal("schedule", `percent": 50`, `percent": ` + each("-1", "100.0001"))
+      .ends_with("must be from 0 to 100")
+  })
+}
+
+test "a lawsuit with no claim is refused" with scenarios {
+  with_examples(() => {
+    write_file("lawsuit", `{"plaintiffs": [{"name": "Ann"}], "claims": []}`)
+    expect run_command("schedule lawsuit") == CommandResult {
+      exit_code: 1,
+      stderr: `court-fees: lawsuit: "claims": needs at least one claim` + "\n",
+    }
+  })
+}
+
+test "the schedule's rounding is read by its name" with scenarios {
+  with_examples(() => {
+    // The scale takes 1.5% of the 0.10 or 0.50 above 25,000.00.
+    (rounding, value, fee) = each(
+      ("nearest", "25000.10", "450.00"),
+      ("nearest", "25000.50", "450.01"),
+      ("down", "25000.50", "450.00"),
+      ("up", "25000.10", "450.01"),
+    )
+    write_file("schedule", example_schedule.replace("nearest", rounding))
+    write_file(
+      "lawsuit",
+      `{"plaintiffs": [{"name": "Ann"}], "claims": [{"name": "a", "amount": ` + value + "}]}",
+    )
+    expect run_command("schedule lawsuit").stdout.ends_with(" {fee}\n")
+  })
+}
+
 test "a wrong command line or a missing file exits with 2" with scenarios {
   with_examples(() => {
     expect run_command("schedule").exit_code == 2

@@ -31,5 +31,11 @@ expect_exit 1 "$PROGRAM" "$examples/lawsuit.json" "$examples/schedule.json"
 expect_exit 2 "$PROGRAM" "$examples/schedule.json" missing
 expect_text err 'no such file or folder'
 
+# Output that couldn't be written mustn't pass for an answer.
+if [ -w /dev/full ]; then
+  expect_exit 3 sh -c '"$@" > /dev/full' sh "$PROGRAM" "$examples/schedule.json" "$examples/lawsuit.json"
+  expect_text err 'the output is incomplete'
+fi
+
 expect_exit 0 "$PROGRAM" --help
 expect_text out usage
