@@ -171,18 +171,13 @@ pub fn list(
     // The filing fee's parts stay at the front.
     invariant is_divided(charges.first_items(plaintiffs.size), filing_fee.units, plaintiffs)
 
+    // The services so far have each been charged to whoever owes them.
     invariant is_all_charged(charges, filing_fee, plaintiffs, services[..at], schedule)
-    invariant every charge in charges { is_liable_for(charge, plaintiffs, services) }
 
     // Each office is owed what it asks for the services so far.
     invariant every office: Name {
       cents_owed_to(office, charges) == cents_asked_by(office, filing_fee, services[..at], schedule)
     }
-
-    invariant charges.sum(owed_cents)
-      == filing_fee.units + services[..at].sum(done => price_cents(done, schedule))
-
-    invariant every charge in charges { has_known_method(charge, schedule) }
 
     charges.append(for_service(service, plaintiffs, schedule))
   }

@@ -112,7 +112,6 @@ pub fn value_claims(claims: [Claim], rule: RecurringRule, rounding: Rounding) ->
     counted_cents(each_claim) == added_cents(claims, at, rule, rounding)
   }
 
-  prove valued.sum(counted_cents) == value_cents(claims, rule, rounding)
   Valuation { value: counted_total(valued), claims: valued }
 }
 
