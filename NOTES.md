@@ -20,7 +20,9 @@
 4. One party's waiver never changes what another party pays, and never raises its holder's bill.
 5. No cent is lost or charged twice: the parts of a fee add up to it, and each office is sent exactly
    what's payable to it.
-6. Input that's mistaken, or too large to work out exactly, is refused and never given a fee.
+6. Input that's mistaken, or too large to work out exactly, is refused and never given a fee. Nothing
+   else is refused.
+7. The explanation agrees with the fee that it explains.
 
 ## Other rules
 

@@ -59,27 +59,57 @@ A `frequency` is `daily`, `weekly`, `fortnightly`, `monthly`, `quarterly`, `half
 
 ## What's proved
 
+The proofs start from a `Lawsuit` and a `Schedule` that have been read, and end before anything is
+put into words or JSON. They take Stet's standard library as correct.
+
 These hold for every assessment that the library returns:
 
 - The value is the sum of the cumulative claims and the largest alternative of each group. It's never
   below what any one claim is worth.
 - A recurring claim is worth its payments over the time that the schedule counts, and a fixed term is
-  never worth more than all its payments.
+  never worth more than all its payments. How many payments a year has is only tested.
 - The filing fee is that of the step that holds the value. A value exactly on a boundary, between
   steps or between increments, follows the schedule's side.
-- The plaintiffs' parts add up to the filing fee, and each is within a cent of its exact share.
+- The charges are the filing fee, each service, and nothing else. Each says what it's for, and is owed
+  to the office that the schedule names.
+- A service's named payer owes all of it. The plaintiffs divide every other fee: their parts add up to
+  it, and each is within a cent of its exact share. Who gets an odd cent is only tested.
+- No two parties have one name, and everyone who is served, is billed or holds a waiver is a party.
 - A party pays the same however the other parties' waivers are changed. A waiver takes off what the
-  schedule grants and never adds to a charge, and a party with none pays each of their charges in full.
-- Every cent that the schedule asks for an office is either payable there or shown as waived, and the
-  totals by office and by party are the sums of their lines.
+  schedule grants for that kind of charge and never adds to it, and a party with none pays each of
+  their charges in full.
+- Every cent that the schedule asks for an office is either payable there or shown as waived. The
+  totals list just the offices and parties that have a charge, and are the sums of their lines.
+
+These are about when it answers:
+
+- `assess` always ends, and never panics, given enough memory.
+- It refuses two parties with one name, and an unknown party, method or waiver. The name that it
+  reports really is repeated or unknown.
+- It accepts every other lawsuit, unless a claim's worth, the value, the count of increments or the
+  sum of the fees before waivers is too large to hold (NOTES.md has the limits). That it accepts one
+  whose waivers bring that sum back within the limit is only tested.
+
+And these are about the explanation:
+
+- The range that's worked out for a step has exactly the values that are charged by that step.
+- Wherever both sides would give a fee, a value is found to be on a boundary exactly if they would put
+  it on different steps or increments.
+- `explain` never panics. It checks on every call that the schedule gives the assessment's claims
+  their worth and its value that step and fee, and fails if not. The schedule that the assessment was
+  made under always passes.
 
 ## What's only tested
 
-- That valid input gets an assessment, that the right party is charged for a service, who gets an odd
-  cent, and how many payments a year has. These are compared with a separate, plain model.
-- That mistaken input is refused.
-- Reading the files, and printing the explanation and the JSON.
-- Size: a lawsuit with 200,000 parties and 200,000 claims takes about a second.
+- Who gets an odd cent, and how many payments a year has. Whole assessments are compared with a
+  separate, plain model.
+- Reading the files, and refusing one with a mistaken field, a blank name or a number that's out of
+  range.
+- The explanation's words and tables. For generated scales, the printed range and the mention of a
+  boundary are read back and compared with the fees.
+- The names and layout of the JSON, and the command's exit codes.
+- Size: a lawsuit with 200,000 parties and 200,000 claims, where each service has a named payer, takes
+  about a second. A service with none has a line for every plaintiff.
 
 A schedule or lawsuit that's built in code is checked as it's built. One that breaks its type's
 rules, such as a scale whose steps are out of order, panics.

@@ -33,7 +33,8 @@ expect_text err 'no such file or folder'
 
 # Output that couldn't be written mustn't pass for an answer.
 if [ -w /dev/full ]; then
-  expect_exit 3 sh -c '"$@" > /dev/full' sh "$PROGRAM" "$examples/schedule.json" "$examples/lawsuit.json"
+  expect_exit 3 sh -c '"$@" > /dev/full' sh \
+    "$PROGRAM" "$examples/schedule.json" "$examples/lawsuit.json"
   expect_text err 'the output is incomplete'
 fi
 
