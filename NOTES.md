@@ -46,4 +46,6 @@
   party, method or waiver, a negative amount or a fraction of a cent, a percentage over 100, a lawsuit
   with no claim or no plaintiff who has a share, and an amount over 92,233,720,368,547,758.07. That
   limit is on each claim's worth, the value, each fee before it's waived, and the total payable.
+- So are a negative share or percentage, a quantity or a count of payments or months below 1, an
+  increment with no width, steps that don't rise from 0, and a group on a cumulative claim.
 - A value that reaches 2^63 increments is refused as too large, even if they cost nothing.
