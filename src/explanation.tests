@@ -1,4 +1,4 @@
-import ./lawsuit { Lawsuit, Plaintiff }
+import ./lawsuit { Lawsuit, Plaintiff, Service }
 import ./samples { test_schedule }
 import ./scale { Increment, Side, Step }
 import ./valuation { Claim }
@@ -137,4 +137,22 @@ test "a schedule that would have given other figures is refused" {
 
   recurring = RecurringRule { open_ended_months: each(24, Int.max_value()) }
   expect explain(assessment, Schedule { ..court, recurring }) fails WrongSchedule {}
+}
+
+test "one court's fees aren't printed under another court's name" {
+  lawsuit = Lawsuit {
+    plaintiffs: [Plaintiff { name: "Ann" }],
+    defendants: ["Cy"],
+    claims: [Claim { name: "debt", amount: 1 }],
+    services: [Service { on: "Cy", method: "sheriff" }],
+  }
+
+  // The two courts have the same scale, but this one's sheriff asks 99.00 and not 40.00.
+  var other = Schedule { ..test_schedule(), court: "Other Court" }
+  other.service_methods["sheriff"].fee = 99
+
+  assessment = court_fees.assess(lawsuit, test_schedule())
+  text = explain(assessment, other) catch WrongSchedule(_) { return }
+  expect text.starts_with("Other Court")
+  expect text.lines().last() == "  Total    199.00"
 }
