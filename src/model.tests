@@ -8,8 +8,9 @@ import ./names { Name }
 import ./recurring { Frequency, Recurrence, RecurringRule }
 import ./samples { test_schedule }
 import ./scale { Increment, Scale, Side, Step }
-import ./schedule { Schedule }
+import ./schedule { Schedule, ServiceMethod, Waiver }
 import ./valuation { Claim }
+import ./waivers { Line }
 
 // The numbers are small and the names are few, so that ties and boundaries come up often.
 type Small = Int where 0 <= it <= 12
@@ -195,6 +196,63 @@ test "an assessment matches the model" (drawn: Drawn) {
 
   expect assessment.payable_to == payable_to and assessment.payable_by == payable_by
   expect assessment.total.units == payments.sum(payment => payment.2)
+}
+
+// The parts of a schedule that `Drawn` takes from the sample.
+data DrawnTerms { prices: [Small; 3], office: Method, waivers: [Waiver; 2] }
+
+fn DrawnTerms.applied_to(self, schedule: Schedule) -> Schedule {
+  Schedule {
+    ..schedule,
+    court: "Drawn Court",
+    currency: "EUR",
+    filing_office: @office.name,
+    service_methods: Map.of(
+      Method.all,
+      method => (
+        method.name,
+        ServiceMethod { office: method.name, fee: Amount.units(@prices[Int(method)]) },
+      ),
+    ),
+    waivers: Map.of(Held.all, held => (held.name, @waivers[Int(held)])),
+  }
+}
+
+// Returns the cells of each row that's printed under this title.
+fn rows_under(title: Str, text: Str) -> List<List<Text>> {
+  section = text.split_text("\n\n").first_where(it => it.starts_with(title))
+    else panic("no section is called {title}")
+  section.lines()[1..].map(line => {
+    line.split_text("  ").filter(cell => not cell.is_blank()).map(cell => "{cell.trim()}")
+  })
+}
+
+fn printed(amount: Money) -> Text { amount.text().with_commas() }
+
+fn printed_line(line: Line) -> List<Text> {
+  charge = line.charge
+  [charge.party, charge.office, printed(charge.owed), printed(line.waived), printed(line.payable)]
+}
+
+fn printed_totals(totals: Map<Name, Money>, total: Money) -> List<List<Text>> {
+  rows: List<List<Text>> = totals.map((name, payable) => [name, printed(payable)])
+  rows + [["Total", printed(total)]]
+}
+
+test "every charge and total that's printed is what the court in the heading asks" (
+  drawn: Drawn,
+  terms: DrawnTerms,
+) {
+  court = terms.applied_to(drawn.schedule())
+  assessment = court_fees.assess(drawn.lawsuit(), each(court, drawn.schedule()))
+  text = explanation.explain(assessment, court) catch explanation.WrongSchedule(_) { return }
+  asked = court_fees.assess(drawn.lawsuit(), court)
+
+  expect text.starts_with("Drawn Court (amounts in EUR)\n")
+  expect rows_under("Charges", text)[1..].map(row => copy row[1..6])
+    == asked.lines.map(printed_line)
+  expect rows_under("Payable by each party", text) == printed_totals(asked.payable_by, asked.total)
+  expect rows_under("Payable to each office", text) == printed_totals(asked.payable_to, asked.total)
 }
 
 // These are drawn from the library's own types, so they reach the ends of every range.
