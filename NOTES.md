@@ -40,8 +40,6 @@
 - An office or a party whose charges are all waived is still listed, with 0.00.
 - Names match only if they're spelled exactly alike, including case. Two spellings of an office or a
   group are two offices or groups.
-- `explain` refuses a schedule that gives a claim another worth, or the value another step or fee. It
-  can't tell apart two schedules that agree on those, and its heading names the one that it's given.
 - These are refused: an unknown or repeated field, a blank name, two parties with one name, an unknown
   party, method or waiver, a negative amount or a fraction of a cent, a percentage over 100, a lawsuit
   with no claim or no plaintiff who has a share, and an amount over 92,233,720,368,547,758.07. That

@@ -13,9 +13,9 @@ The first run prints [examples/output.txt](examples/output.txt), and the second
 exits with 1 if it refuses the input, 2 for a wrong option or a file that can't be read, and 3 if the
 output was lost.
 
-From Stet, call `court_fees.assess(lawsuit, schedule)`, and pass the result and the same schedule to
-`explanation.explain`. `assess` fails with a `lawsuit.NameError` or `money.TooLarge`, and
-`explain` with `explanation.WrongSchedule`.
+From Stet, call `court_fees.assess(lawsuit, schedule)` for the amounts, and
+`explanation.explain(lawsuit, schedule)` for the text. Both fail with a `lawsuit.NameError` or
+`money.TooLarge`.
 [examples/demo.stet](examples/demo.stet) is a whole program:
 
     stet build examples/demo.stet -o tmp/demo
@@ -95,9 +95,7 @@ And these are about the explanation:
 - The range that's worked out for a step has exactly the values that are charged by that step.
 - Wherever both sides would give a fee, a value is found to be on a boundary exactly if they would put
   it on different steps or increments.
-- `explain` never panics. It checks on every call that the schedule gives the assessment's claims
-  their worth and its value that step and fee, and fails if not. The schedule that the assessment was
-  made under always passes.
+- `explain` never panics, and refuses just what `assess` refuses, for the same reason.
 
 ## What's only tested
 
@@ -106,7 +104,8 @@ And these are about the explanation:
 - Reading the files, and refusing one with a mistaken field, a blank name or a number that's out of
   range.
 - The explanation's words and tables. For generated scales, the printed range and the mention of a
-  boundary are read back and compared with the fees.
+  boundary are read back and compared with the fees. For generated lawsuits, so are the charges and
+  the totals.
 - The names and layout of the JSON, and the command's exit codes.
 - Size: a lawsuit with 200,000 parties and 200,000 claims, where each service has a named payer, takes
   about a second. A service with none has a line for every plaintiff.

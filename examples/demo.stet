@@ -29,5 +29,5 @@ fn main() {
 
   assessment = court_fees.assess(filed, court)
   for office, payable in assessment.payable_to { Console.print("Send {payable} to {office}.\n") }
-  Console.print(explanation.explain(assessment, court))
+  Console.print(explanation.explain(filed, court))
 }

@@ -9,7 +9,7 @@ import ./money { Money }
 import ./names { Name }
 import ./scale { Climb }
 import ./schedule { Schedule }
-import ./valuation { Valuation, is_valuation_of, is_value_of, is_value_too_large, value_cents }
+import ./valuation { Valuation, is_valuation_of, is_value_too_large, value_cents }
 import ./waivers { Line, is_line_for }
 
 pub data Assessment is Json {
@@ -134,34 +134,6 @@ pub fn assess(lawsuit: Lawsuit, schedule: Schedule) -> Assessment uses nothing {
     total: total_payable(lines),
     lines,
   }
-}
-
-// Returns true if the schedule gives each claim its worth here, and their value this filing fee.
-pub fn Assessment.follows(self, schedule: Schedule) -> Bool {
-  claim result
-    == (schedule.scale.gives(@filing, @valuation.value, schedule.rounding)
-      and every valued in @valuation.claims {
-        is_value_of(valued.value, valued.entered, schedule.recurring, schedule.rounding)
-      })
-
-  for valued in @valuation.claims {
-    worth = valued.entered.value(schedule.recurring, schedule.rounding) catch money.TooLarge(_) {
-      return false
-    }
-
-    if worth != valued.value { return false }
-  }
-
-  filing = schedule.scale.climb(@valuation.value, schedule.rounding) catch money.TooLarge(_) {
-    return false
-  }
-
-  filing == @filing
-}
-
-// So an assessment can always be explained with the schedule that it was made under.
-pub proof fn follows_its_own_schedule(lawsuit: Lawsuit, schedule: Schedule) {
-  claim if assess(lawsuit, schedule) returns assessment { assessment.follows(schedule) }
 }
 
 // This is here for its claim, which compares two calls: however the other parties' waivers are

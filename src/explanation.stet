@@ -2,7 +2,8 @@
 import printf
 import unicode { Align }
 import ./charges { Purpose }
-import ./court_fees { Assessment }
+import ./court_fees
+import ./lawsuit { Lawsuit, NameError }
 import ./money { Money }
 import ./names { Name }
 import ./recurring { Recurrence, RecurringRule }
@@ -13,19 +14,17 @@ import ./waivers { Line }
 
 type Row = List<Text>
 
-pub data WrongSchedule {}
+// This makes the assessment itself, so that the figures can't come from one schedule and the
+// heading and the reasons from another. It refuses what `assess` refuses, for the same reason.
+pub fn explain(lawsuit: Lawsuit, schedule: Schedule) -> Text {
+  spec assessed = court_fees.assess(lawsuit, schedule)
 
-pub WrongSchedule is Shown {
-  fn text(self) -> Text { "the assessment wasn't made under this schedule" }
-}
-
-// `schedule` has to be the one that the assessment was made under. This fails if it would have
-// given other figures, since the reasons that are printed wouldn't be true of them.
-pub fn explain(assessment: Assessment, schedule: Schedule) -> Text {
   claim never panics
-  claim fails == not assessment.follows(schedule)
+  claim if assessed succeeds { succeeds }
+  claim if assessed fails NameError(error) { fails NameError(error) }
+  claim if assessed fails money.TooLarge(_) { fails money.TooLarge(_) }
 
-  if not assessment.follows(schedule) { fail WrongSchedule {} }
+  assessment = court_fees.assess(lawsuit, schedule)
   sections: List<Text> = [
     printf.replace_control_chars("{schedule.court} (amounts in {schedule.currency})") + "\n",
     valuation_section(assessment.valuation, schedule.recurring),

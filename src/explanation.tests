@@ -5,7 +5,7 @@ import ./valuation { Claim }
 
 fn explained(take claims: List<Claim>, schedule: Schedule = test_schedule()) -> Text {
   lawsuit = Lawsuit { plaintiffs: [Plaintiff { name: "Ann" }], claims }
-  explain(court_fees.assess(lawsuit, schedule), schedule)
+  explain(lawsuit, schedule)
 }
 
 // Returns the lines that explain the filing fee, with the table's padding taken out.
@@ -117,26 +117,33 @@ test "a name can't add a line or control the terminal" {
   expect not text.contains("x\n") and not text.contains("\u{1b}")
 }
 
-test "a schedule that would have given other figures is refused" {
+test "the reasons that are printed are those of the schedule that's given" {
   rent = Claim { name: "rent", amount: 250, recurring: Recurrence { frequency: :quarterly } }
-  lawsuit = Lawsuit { plaintiffs: [Plaintiff { name: "Ann" }], claims: [rent] }
 
   // The value is 1,000.00, which is on the boundary and so on the second step.
   steps = test_schedule().scale.steps
   court = Schedule { ..test_schedule(), scale: Scale { on_boundary: :upper_step, steps } }
-  assessment = court_fees.assess(lawsuit, court)
-  expect explain(assessment, court).contains("on step 2: 1,000.00 or more.")
+  expect explained([rent], court).contains("on step 2: 1,000.00 or more.")
 
-  scale = each(
-    Scale { on_boundary: :upper_step, steps: [steps[0]] },
-    Scale { on_boundary: :lower_step, steps },
-    Scale { on_boundary: :upper_step, steps: [steps[0], Step { from: 2000, fee: 250 }] },
-    Scale { on_boundary: :upper_step, steps: [steps[0], Step { from: 1000, fee: 251 }] },
+  (scale, reason) = each(
+    (Scale { on_boundary: :upper_step, steps: [steps[0]] }, "on step 1: 0.00 or more."),
+    (Scale { on_boundary: :lower_step, steps }, "on step 1: 0.00 or more, and at most 1,000.00."),
+    (
+      Scale { on_boundary: :upper_step, steps: [steps[0], Step { from: 2000, fee: 250 }] },
+      "on step 1: 0.00 or more, and under 2,000.00.",
+    ),
+    (
+      Scale { on_boundary: :upper_step, steps: [steps[0], Step { from: 1000, fee: 251 }] },
+      "Fee for the step  251.00",
+    ),
   )
-  expect explain(assessment, Schedule { ..court, scale }) fails WrongSchedule {}
+  expect explained([rent], Schedule { ..court, scale }).contains(reason)
 
-  recurring = RecurringRule { open_ended_months: each(24, Int.max_value()) }
-  expect explain(assessment, Schedule { ..court, recurring }) fails WrongSchedule {}
+  longer = Schedule { ..court, recurring: RecurringRule { open_ended_months: 24 } }
+  expect explained([rent], longer).contains("counted for 24 months")
+
+  endless = Schedule { ..court, recurring: RecurringRule { open_ended_months: Int.max_value() } }
+  expect explained([rent], endless) fails money.TooLarge {}
 }
 
 test "one court's fees aren't printed under another court's name" {
@@ -151,8 +158,9 @@ test "one court's fees aren't printed under another court's name" {
   var other = Schedule { ..test_schedule(), court: "Other Court" }
   other.service_methods["sheriff"].fee = 99
 
-  assessment = court_fees.assess(lawsuit, test_schedule())
-  text = explain(assessment, other) catch WrongSchedule(_) { return }
+  expect explain(lawsuit, test_schedule()).lines().last() == "  Total    140.00"
+
+  text = explain(lawsuit, other)
   expect text.starts_with("Other Court")
   expect text.lines().last() == "  Total    199.00"
 }

@@ -30,17 +30,16 @@ fn read_json<T: Json + Owned>(file: cli.File) -> T {
   }
 }
 
+fn format_fees(lawsuit: Lawsuit, schedule: Schedule, as_json: Bool) -> Text {
+  if not as_json { return explanation.explain(lawsuit, schedule) }
+  json.pretty(json.encode(court_fees.assess(lawsuit, schedule))) + "\n"
+}
+
 fn run(options: Options) {
   schedule = read_json<Schedule>(options.schedule)
   lawsuit = read_json<Lawsuit>(options.lawsuit)
-  assessment = court_fees.assess(lawsuit, schedule) catch e {
+  output = format_fees(lawsuit, schedule, options.as_json) catch e {
     fail Failure { exit_code: 1, message: "{e}" }
-  }
-
-  output = if options.as_json {
-    json.pretty(json.encode(assessment)) + "\n"
-  } else {
-    explanation.explain(assessment, schedule) catch e { panic("{e}") }
   }
 
   io.with_stdout(print => print(output)) catch e {

@@ -17,6 +17,7 @@ fn refusal(file: Str, before: Str, after: Str) -> Text {
   write_file(file, example.replace(before, after))
   outcome = run_command("schedule lawsuit")
   expect outcome.exit_code == 1 and outcome.stdout == ""
+  expect run_command("schedule lawsuit --json") == outcome
   outcome.stderr.trim_prefix("court-fees: ").trim_prefix("{file}: ").trim()
 }
 

@@ -244,8 +244,7 @@ test "every charge and total that's printed is what the court in the heading ask
   terms: DrawnTerms,
 ) {
   court = terms.applied_to(drawn.schedule())
-  assessment = court_fees.assess(drawn.lawsuit(), each(court, drawn.schedule()))
-  text = explanation.explain(assessment, court) catch explanation.WrongSchedule(_) { return }
+  text = explanation.explain(drawn.lawsuit(), court)
   asked = court_fees.assess(drawn.lawsuit(), court)
 
   expect text.starts_with("Drawn Court (amounts in EUR)\n")
@@ -264,6 +263,5 @@ test "any claims under any scale are explained or found too large" (
   court = Schedule { ..test_schedule(), scale, recurring: rule }
   filed = Lawsuit { plaintiffs: [Plaintiff { name: "Ann" }], claims }
   assessment = court_fees.assess(filed, court) catch money.TooLarge(_) { return }
-  expect explanation.explain(assessment, court)
-    .ends_with(" {assessment.total.text().with_commas()}\n")
+  expect explanation.explain(filed, court).ends_with(" {assessment.total.text().with_commas()}\n")
 }

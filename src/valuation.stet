@@ -36,12 +36,7 @@ spec fn counted_cents(valued: ValuedClaim) -> Int {
   if valued.is_counted { valued.value.units } else { 0 }
 }
 
-pub spec fn is_value_of(
-  value: Money,
-  entered: Claim,
-  rule: RecurringRule,
-  rounding: Rounding,
-) -> Bool {
+spec fn is_value_of(value: Money, entered: Claim, rule: RecurringRule, rounding: Rounding) -> Bool {
   recurrence = entered.recurring else return value == entered.amount
   recurrence.is_worth(value, entered.amount, rule, rounding)
 }
@@ -115,7 +110,7 @@ pub fn value_claims(claims: [Claim], rule: RecurringRule, rounding: Rounding) ->
   Valuation { value: counted_total(valued), claims: valued }
 }
 
-pub fn Claim.value(self, rule: RecurringRule, rounding: Rounding) -> Money {
+fn Claim.value(self, rule: RecurringRule, rounding: Rounding) -> Money {
   claim if succeeds { is_value_of(result, self, rule, rounding) }
   claim if succeeds { result.units == worth_cents(self, rule, rounding) }
   claim fails == (worth_cents(self, rule, rounding) > Int.max_value())
