@@ -1,5 +1,8 @@
 // The library's entry point. `assess` takes a lawsuit and a court's schedule, and returns what's
 // payable to each office. It uses no ports.
+
+pub module
+
 import json { Json }
 import ./charges {
   Charge, cents_asked_by, is_all_charged, is_divided, is_liable_for, owed_cents, price_cents,

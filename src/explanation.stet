@@ -1,4 +1,7 @@
 // Explains an assessment in plain text, for a clerk to check and file.
+
+pub module
+
 import printf
 import unicode { Align }
 import ./charges { Purpose }
