@@ -1,11 +1,6 @@
 // Calls the library directly: two alternative claims, whose larger is exactly on a boundary.
-import /src/court_fees
+import /src/court_fees { Claim, Lawsuit, Plaintiff, RecurringRule, Scale, Schedule, Step }
 import /src/explanation
-import /src/lawsuit { Lawsuit, Plaintiff }
-import /src/recurring { RecurringRule }
-import /src/scale { Scale, Step }
-import /src/schedule { Schedule }
-import /src/valuation { Claim }
 
 fn main() {
   court = Schedule {

@@ -5,15 +5,60 @@ pub module
 
 import json { Json }
 import ./charges {
-  Charge, cents_asked_by, is_all_charged, is_divided, is_liable_for, owed_cents, price_cents,
+  cents_asked_by, is_all_charged, is_divided, is_liable_for, owed_cents, price_cents,
 }
-import ./lawsuit { Lawsuit, NameError }
-import ./money { Money }
-import ./names { Name }
-import ./scale { Climb }
-import ./schedule { Schedule }
-import ./valuation { Valuation, is_valuation_of, is_value_too_large, value_cents }
-import ./waivers { Line, is_line_for }
+import ./lawsuit
+import ./money
+import ./names
+import ./recurring
+import ./scale
+import ./schedule
+import ./valuation { is_valuation_of, is_value_too_large, value_cents }
+import ./waivers { is_line_for }
+
+// Names and numbers.
+pub type Name = names.Name
+pub type Amount = money.Amount
+pub type Money = money.Money
+pub type Rate = money.Rate
+pub type Percent = money.Percent
+pub type Count = money.Count
+
+// A lawsuit and its parts.
+pub type Lawsuit = lawsuit.Lawsuit
+pub type Plaintiffs = lawsuit.Plaintiffs
+pub type Plaintiff = lawsuit.Plaintiff
+pub type Share = lawsuit.Share
+pub type Service = lawsuit.Service
+pub type Claims = lawsuit.Claims
+pub type Claim = valuation.Claim
+pub type Kind = valuation.Kind
+pub type Recurrence = recurring.Recurrence
+pub type Frequency = recurring.Frequency
+
+// A schedule and its parts.
+pub type Schedule = schedule.Schedule
+pub type ServiceMethod = schedule.ServiceMethod
+pub type Waiver = schedule.Waiver
+pub type Rounding = money.Rounding
+pub type RecurringRule = recurring.RecurringRule
+pub type Scale = scale.Scale
+pub type Side = scale.Side
+pub type Step = scale.Step
+pub type Increment = scale.Increment
+pub type Width = scale.Width
+
+// The parts of an assessment.
+pub type Valuation = valuation.Valuation
+pub type ValuedClaim = valuation.ValuedClaim
+pub type Climb = scale.Climb
+pub type Line = waivers.Line
+pub type Charge = charges.Charge
+pub type Purpose = charges.Purpose
+
+// The reasons for a refusal.
+pub type NameError = lawsuit.NameError
+pub type TooLarge = money.TooLarge
 
 pub data Assessment is Json {
   valuation: Valuation,
@@ -24,7 +69,8 @@ pub data Assessment is Json {
   total: Money,
 }
 
-pub fn assess(lawsuit: Lawsuit, schedule: Schedule) -> Assessment uses nothing {
+pub fn assess(lawsuit: Lawsuit, schedule: Schedule) -> Assessment fails NameError | TooLarge
+    uses nothing {
   claim never panics
   claim terminates
 
@@ -34,7 +80,7 @@ pub fn assess(lawsuit: Lawsuit, schedule: Schedule) -> Assessment uses nothing {
 
   // The reason that's given is true.
   claim if fails NameError(error) { has_name_error(lawsuit, schedule, error) }
-  claim if fails money.TooLarge(_) { is_too_large(lawsuit, schedule) }
+  claim if fails TooLarge(_) { is_too_large(lawsuit, schedule) }
 
   claim if succeeds {
     is_valuation_of(result.valuation, lawsuit.claims, schedule.recurring, schedule.rounding)
@@ -141,7 +187,7 @@ pub fn assess(lawsuit: Lawsuit, schedule: Schedule) -> Assessment uses nothing {
 
 // This is here for its claim, which compares two calls: however the other parties' waivers are
 // changed, this party pays the same.
-pub fn is_unaffected(
+internal fn is_unaffected(
   party: Name,
   changed: Map<Name, Name>,
   lawsuit: Lawsuit,

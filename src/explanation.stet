@@ -7,7 +7,7 @@ import unicode { Align }
 import ./charges { Purpose }
 import ./court_fees
 import ./lawsuit { Lawsuit, NameError }
-import ./money { Money }
+import ./money { Money, TooLarge }
 import ./names { Name }
 import ./recurring { Recurrence, RecurringRule }
 import ./scale { Climb, Scale, StepRange }
@@ -19,13 +19,13 @@ type Row = List<Text>
 
 // This makes the assessment itself, so that the figures can't come from one schedule and the
 // heading and the reasons from another. It refuses what `assess` refuses, for the same reason.
-pub fn explain(lawsuit: Lawsuit, schedule: Schedule) -> Text {
+pub fn explain(lawsuit: Lawsuit, schedule: Schedule) -> Text fails NameError | TooLarge {
   spec assessed = court_fees.assess(lawsuit, schedule)
 
   claim never panics
   claim if assessed succeeds { succeeds }
   claim if assessed fails NameError(error) { fails NameError(error) }
-  claim if assessed fails money.TooLarge(_) { fails money.TooLarge(_) }
+  claim if assessed fails TooLarge(_) { fails TooLarge(_) }
 
   assessment = court_fees.assess(lawsuit, schedule)
   sections: List<Text> = [

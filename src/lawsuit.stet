@@ -49,7 +49,7 @@ pub NameError is Shown {
   }
 }
 
-pub spec fn Lawsuit.count_parties_named(self, name: Name) -> Int {
+internal spec fn Lawsuit.count_parties_named(self, name: Name) -> Int {
   @plaintiffs.count(plaintiff => plaintiff.name == name) + @defendants.count_of(name)
 }
 
@@ -60,7 +60,7 @@ spec fn Lawsuit.mentions(self, name: Name) -> Bool {
 }
 
 // Says that no two parties have one name, and that everyone who is mentioned is a party.
-pub spec fn Lawsuit.has_clear_parties(self) -> Bool {
+internal spec fn Lawsuit.has_clear_parties(self) -> Bool {
   every name: Name {
     @count_parties_named(name) <= 1
       and if @mentions(name) { @count_parties_named(name) == 1 } else { true }
@@ -68,7 +68,7 @@ pub spec fn Lawsuit.has_clear_parties(self) -> Bool {
 }
 
 // Says that the error is true of the lawsuit's parties.
-pub spec fn Lawsuit.has_party_error(self, error: NameError) -> Bool {
+internal spec fn Lawsuit.has_party_error(self, error: NameError) -> Bool {
   match error {
     :repeated_party(name) => @count_parties_named(name) > 1
     :unknown_party(name) => @mentions(name) and @count_parties_named(name) == 0
@@ -78,7 +78,7 @@ pub spec fn Lawsuit.has_party_error(self, error: NameError) -> Bool {
 
 // Fails unless each mention of a party means exactly one. If two parties had the same name, one's
 // waiver would cover the other's fees.
-pub fn Lawsuit.check_party_names(self) {
+internal fn Lawsuit.check_party_names(self) {
   claim if succeeds { @has_clear_parties() }
   claim if fails error { @has_party_error(error) }
 

@@ -25,7 +25,7 @@ pub data RecurringRule {
 // How much of a recurring claim counts: all of its payments, or those of some months.
 pub type Span = payments(Count) | months(Count)
 
-pub fn Recurrence.counted_span(self, rule: RecurringRule) -> Span {
+internal fn Recurrence.counted_span(self, rule: RecurringRule) -> Span {
   payments = @payments else return :months(rule.open_ended_months)
   months = rule.fixed_term_max_months else return :payments(payments)
   fits = i128(payments) * 12 <= i128(months) * @frequency.per_year
@@ -40,7 +40,7 @@ spec fn counted_twelfths(recurrence: Recurrence, rule: RecurringRule) -> Int {
   min(payments * 12, months * per_year)
 }
 
-pub spec fn Recurrence.is_worth(
+internal spec fn Recurrence.is_worth(
   self,
   value: Money,
   payment: Money,
@@ -50,7 +50,7 @@ pub spec fn Recurrence.is_worth(
   is_rounded(value.units, payment.units * counted_twelfths(self, rule), 12, rounding)
 }
 
-pub spec fn Recurrence.worth_cents(
+internal spec fn Recurrence.worth_cents(
   self,
   payment: Money,
   rule: RecurringRule,
@@ -59,7 +59,12 @@ pub spec fn Recurrence.worth_cents(
   rounded_cents(payment.units * counted_twelfths(self, rule), 12, rounding)
 }
 
-pub fn Recurrence.value(self, payment: Money, rule: RecurringRule, rounding: Rounding) -> Money {
+internal fn Recurrence.value(
+  self,
+  payment: Money,
+  rule: RecurringRule,
+  rounding: Rounding,
+) -> Money {
   claim if succeeds { @is_worth(result, payment, rule, rounding) }
   claim if succeeds { result.units == @worth_cents(payment, rule, rounding) }
   claim fails == (@worth_cents(payment, rule, rounding) > Int.max_value())

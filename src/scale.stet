@@ -55,7 +55,7 @@ spec fn Scale.is_on_step(self, value: Int, index: Int) -> Bool {
   is_between(value, step.from.units, @steps.get(index + 1)?.from.units, @on_boundary)
 }
 
-pub spec fn Scale.gives(self, climb: Climb, value: Money, rounding: Rounding) -> Bool {
+internal spec fn Scale.gives(self, climb: Climb, value: Money, rounding: Rounding) -> Bool {
   step = @steps.get(climb.step_index) else return false
   @is_on_step(value.units, climb.step_index)
     and step.from <= value
@@ -85,7 +85,7 @@ spec fn Scale.step_for(self, value: Int) -> Step {
 }
 
 // The filing fee for a value, in cents. This has no limit, so it can say when a fee is too large.
-pub spec fn Scale.fee_cents(self, value: Int, rounding: Rounding) -> Int {
+internal spec fn Scale.fee_cents(self, value: Int, rounding: Rounding) -> Int {
   step = @step_for(value)
   excess = value - step.from.units
   step.fee.units
@@ -94,13 +94,13 @@ pub spec fn Scale.fee_cents(self, value: Int, rounding: Rounding) -> Int {
 }
 
 // Says that the fee is more than Money can hold, or that there are too many increments to count.
-pub spec fn Scale.is_fee_too_large(self, value: Int, rounding: Rounding) -> Bool {
+internal spec fn Scale.is_fee_too_large(self, value: Int, rounding: Rounding) -> Bool {
   step = @step_for(value)
   @fee_cents(value, rounding) > Int.max_value()
     or step.count_increments(value - step.from.units, @on_boundary) > Int.max_value()
 }
 
-pub fn Scale.climb(self, value: Money, rounding: Rounding) -> Climb {
+internal fn Scale.climb(self, value: Money, rounding: Rounding) -> Climb {
   claim if succeeds { @gives(result, value, rounding) }
   claim if succeeds { result.fee.units == @fee_cents(value.units, rounding) }
   claim fails == @is_fee_too_large(value.units, rounding)
@@ -126,7 +126,7 @@ pub fn Scale.climb(self, value: Money, rounding: Rounding) -> Climb {
   Climb { step_index, percent_fee, increments, increment_fee, fee }
 }
 
-pub fn Scale.range_of(self, index: Size) -> StepRange {
+internal fn Scale.range_of(self, index: Size) -> StepRange {
   require index < @steps.size
 
   // The range has just the values that `climb` charges by this step.
@@ -141,7 +141,7 @@ pub fn Scale.range_of(self, index: Size) -> StepRange {
 }
 
 // Returns true if the value is exactly between two steps, or two increments.
-pub fn Scale.is_on_boundary(self, value: Money) -> Bool {
+internal fn Scale.is_on_boundary(self, value: Money) -> Bool {
   // That's so exactly when the schedule's side makes a difference to the climb.
   claim every rounding: Rounding {
     if Scale { ..self, on_boundary: :lower_step }.climb(value, rounding) returns lower
