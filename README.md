@@ -4,18 +4,19 @@ A library that derives a lawsuit's value from its claims, and turns that value i
 service fees under a court's schedule. It returns the amount payable to each office, with the
 valuation explained. A small command drives it.
 
-    stet build
-    tmp/main examples/schedule.json examples/lawsuit.json
-    tmp/main examples/schedule.json examples/lawsuit.json --json
+    stet build src/court-fees/main.stet -o tmp/court-fees
+    tmp/court-fees examples/schedule.json examples/lawsuit.json
+    tmp/court-fees examples/schedule.json examples/lawsuit.json --json
 
 The first run prints [examples/output.txt](examples/output.txt), and the second
 [examples/output.json](examples/output.json). The example's court and fees are made up. The command
 exits with 1 if it refuses the input, 2 for a wrong option or a file that can't be read, and 3 if the
 output was lost.
 
-From Stet, call `court_fees.assess(lawsuit, schedule)` for the amounts, and
-`explanation.explain(lawsuit, schedule)` for the text. Both fail with a `lawsuit.NameError` or
-`money.TooLarge`.
+To use it in a Stet project, run `stet add DIR clerk/court_fees` there, with this folder as DIR and
+any scope in place of `clerk`. Import `clerk/court_fees`, which has all the types, and
+`clerk/court_fees/explanation`. Then call `court_fees.assess(lawsuit, schedule)` for the amounts, and
+`explanation.explain(lawsuit, schedule)` for the text. Both fail with a `NameError` or `TooLarge`.
 [examples/demo.stet](examples/demo.stet) is a whole program:
 
     stet build examples/demo.stet -o tmp/demo

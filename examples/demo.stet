@@ -1,6 +1,6 @@
 // Calls the library directly: two alternative claims, whose larger is exactly on a boundary.
-import /src/court_fees { Claim, Lawsuit, Plaintiff, RecurringRule, Scale, Schedule, Step }
-import /src/explanation
+import court_fees { Claim, Lawsuit, Plaintiff, RecurringRule, Scale, Schedule, Step }
+import court_fees/explanation
 
 fn main() {
   court = Schedule {

@@ -2,6 +2,10 @@
 # Assesses a lawsuit far larger than any real one, to catch work that grows faster than the input.
 set -eu
 
+scratch=$(mktemp -d)
+trap 'rm -rf "$scratch"' EXIT
+cd "$scratch"
+
 n=100000
 
 # Step i is from 10 * i, and its fee is i.

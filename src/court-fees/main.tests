@@ -1,10 +1,10 @@
 // These tests run the real main on a simulated machine.
 import server/scenarios { CommandResult, run_command, write_file }
 
-const example_schedule: Str = embed "../examples/schedule.json"
-const example_lawsuit: Str = embed "../examples/lawsuit.json"
-const example_output: Str = embed "../examples/output.txt"
-const example_json: Str = embed "../examples/output.json"
+const example_schedule: Str = embed "../../examples/schedule.json"
+const example_lawsuit: Str = embed "../../examples/lawsuit.json"
+const example_output: Str = embed "../../examples/output.txt"
+const example_json: Str = embed "../../examples/output.json"
 
 fn with_examples(scene: fn()) {
   files = [("schedule", example_schedule), ("lawsuit", example_lawsuit)]

@@ -1,13 +1,11 @@
 // The command that drives the library. It exits with 1 if the input is refused, 2 for a wrong
 // option or a file that can't be read, and 3 if the output was lost.
 import cli
+import court_fees { Lawsuit, Schedule }
 import io
 import json { Json }
 import system
-import ./court_fees
-import ./explanation
-import ./lawsuit { Lawsuit }
-import ./schedule { Schedule }
+import court_fees/explanation
 
 // Works out a lawsuit's value, and the fees payable to each office.
 data Options {
