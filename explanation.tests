@@ -110,6 +110,15 @@ test "an alternative with no rival is pointed out" {
   expect text.contains(`the only alternative in "rooof"`)
 }
 
+test "an alternative's standing names its group" {
+  text = explained([
+    Claim { name: "a", amount: 1, kind: :alternative, group: "roof" },
+    Claim { name: "b", amount: 2, kind: :alternative, group: "roof" },
+  ])
+  expect text.contains(`1.00        -  another alternative in "roof" counts instead`)
+  expect text.contains(`2.00     2.00  the largest alternative in "roof"`)
+}
+
 test "a name can't add a line or control the terminal" {
   forged = "x\n\u{1b}[2J"
   text =

@@ -150,6 +150,21 @@ test "the schedule's rounding is read by its name" with scenarios {
   })
 }
 
+test "a field that's left out of the schedule has the default in README.md" {
+  schedule = json.decode_strict<Schedule>(
+    `{"court": "Court", "currency": "USD", "filing_office": "Cashier",`
+      + `"recurring": {"open_ended_months": 12},`
+      + `"scale": {"on_boundary": "lower_step", "steps": [{"from": 0, "fee": 1}]},`
+      + `"service_methods": {"post": {"office": "Post", "fee": 1}}, "waivers": {"aid": {}}}`
+  )
+
+  expect schedule.rounding == :nearest and schedule.recurring.fixed_term_max_months is none
+  expect schedule.scale.steps[0].plus_percent == 0 and schedule.scale.steps[0].plus_each is none
+  expect schedule.service_methods["post"].is_waivable
+  expect schedule.waivers["aid"].filing_percent == 0
+    and schedule.waivers["aid"].service_percent == 0
+}
+
 test "a wrong command line or a missing file exits with 2" with scenarios {
   with_examples(() => {
     expect run_command("schedule").exit_code == 2
