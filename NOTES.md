@@ -5,12 +5,21 @@
 - **Who owes the filing fee when there are several plaintiffs?** The spec doesn't say. It is divided
   among them, equally unless the lawsuit gives shares, and a waiver reduces only its holder's part.
   Where a court makes the others pay the whole fee, the clerk gives the waiver's holder a share of 0.
+  But that also moves the holder's part of each divided service to the others, even one that can't be
+  waived, unless it has a `paid_by`. The alternative is separate shares for filing and for service.
 - **Can a recurring claim also be an alternative,** as with an annuity or else a lump sum? Here it
   can. It is converted first and compared afterward. Unless it's marked alternative, it's added.
 - **Can a lawsuit have several sets of alternatives?** Here it can, by naming groups, and the largest
   of each group counts. With no names, all the alternatives are one group, as the spec reads.
 - **How do recurring payments become one value?** Courts differ, so the schedule says how many
   months of payments count. Nothing is discounted to present value.
+- **Should names that look alike be refused?** Here they're different names, even if they differ only
+  in case, in a space at the end or in how an accent is encoded. So alternatives of 1,000 in "roof"
+  and 900 in "roof " are both counted, and the fee may be too high. The explanation points that out
+  only where a group has one claim, and the JSON never does. The alternative is to refuse two groups,
+  offices or parties whose names differ only in those ways.
+- **Should an amount such as `4.200` be refused?** Here it's 4.20, since zeros at the end are
+  ignored, though a clerk may have meant 4,200. The alternative is to refuse any third decimal place.
 
 ## Rules that must always hold
 

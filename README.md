@@ -25,7 +25,7 @@ any scope in place of `clerk`. Import `clerk/court_fees`, which has all the type
 ## The schedule
 
 Start from [examples/schedule.json](examples/schedule.json). Amounts have up to two decimal places,
-and percentages up to four. A field marked ? may be left out.
+and percentages up to four, not counting zeros at the end. A field marked ? may be left out.
 
 | Field | Meaning |
 |-|-|
@@ -109,7 +109,11 @@ And these are about the explanation:
   the totals.
 - The names and layout of the JSON, and the command's exit codes.
 - Size: a lawsuit with 200,000 parties and 200,000 claims, where each service has a named payer, takes
-  about a second. A service with none has a line for every plaintiff.
+  about a second. A service with none has a line for every plaintiff, so 200 of those among 5,000
+  plaintiffs make a million lines, and need nearly 1 GB of memory.
+- That another project can add the library and call it.
 
 A schedule or lawsuit that's built in code is checked as it's built. One that breaks its type's
-rules, such as a scale whose steps are out of order, panics.
+rules, such as a scale whose steps are out of order, panics. So read what a clerk enters with
+`json.decode_strict`, as the command does, which fails with the reason. Don't use `json.decode`: it
+skips a misspelled field, which can change the fee.
